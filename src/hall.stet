@@ -1,0 +1,106 @@
+// The state that all connections share: who is connected, and the sites that they're at. A change
+// runs on a draft, so if it's refused or panics, the state stays as it was and nobody hears of it.
+import shared_state { SharedState, Table, Tx, Visitor }
+import tasks
+import ./command { Command, Name }
+import ./mail { ClientId, Letter, Mail }
+import ./refusal { Refusal }
+import ./site { Site }
+
+const max_outbox_size = 64 << 10  // A client that falls further behind than this is disconnected.
+const output_added = tasks.Notify.new()
+
+// What a client has yet to be sent. If `is_last` is set, its connection ends after that.
+pub data Outbox { text: Text = "", is_last: Bool = false }
+
+data Client { outbox: Outbox = Outbox {}, site: Name? = none }
+
+pub type Hall {
+  clients: Table<ClientId, Client> = Table(),
+  sites: Table<Name, Site> = Table(),
+  connections_so_far: Int = 0,
+}
+
+pub shared port Shared = SharedState<Hall>
+
+fn Hall.visit_tables(edit self, edit visitor: Visitor) {
+  @clients.visit(edit visitor)
+  @sites.visit(edit visitor)
+}
+
+pub fn new() -> SharedState<Hall> { shared_state.new(Hall {}, Hall.visit_tables) }
+
+// Makes a change and posts its mail in one step, so everyone hears of events in the same order.
+pub fn change<E>(make: pure fn(edit Hall, edit Mail) fails E) {
+  shared_state.change(Shared, (hall, tx) => {
+    var mail = Mail {}
+    make(edit hall, edit mail)
+    for letter in mail.letters { hall.deliver(edit tx, letter) }
+  })
+}
+
+// ## Outboxes
+
+// Wakes a client's task when there's something in its outbox.
+pub fn doorbell(client: ClientId) -> tasks.Notify { output_added.derive(Int(client)) }
+
+pub fn has_mail(client: ClientId) -> Bool {
+  shared_state.read(Shared, hall => hall.clients.at(client).outbox.text != "")
+}
+
+pub fn take_outbox(client: ClientId) -> Outbox {
+  shared_state.change(
+    Shared,
+    (hall, _) => replace(edit hall.clients.at_to_edit(client).outbox, Outbox {}),
+  )
+}
+
+fn Hall.deliver(edit self, edit tx: Tx, letter: Letter) {
+  edit client = @clients.get_to_edit(letter.client) else return  // It left in this very change.
+  edit outbox = client.outbox
+  if outbox.is_last { return }
+  outbox.is_last = outbox.text.size + letter.text.size > max_outbox_size
+  outbox.text.add(if outbox.is_last { "Goodbye: you fell too far behind.\n" } else { letter.text })
+  tx.wake_all(doorbell(letter.client))
+}
+
+// ## Clients and their commands
+
+pub fn connect() -> ClientId {
+  shared_state.change(Shared, (hall, _) => {
+    hall.connections_so_far += 1
+    client = ClientId(hall.connections_so_far)
+    hall.clients.put(client, Client {})
+    client
+  })
+}
+
+pub fn Hall.disconnect(edit self, edit mail: Mail, client: ClientId) {
+  if @clients.at(client).site is some(name) {
+    @sites.at_to_edit(name).disconnect(edit mail, client)
+    @close_if_finished(name)
+  }
+
+  @clients.remove(client)
+}
+
+pub fn Hall.run(edit self, edit mail: Mail, client: ClientId, command: Command) {
+  match command {
+    :join(site, name) => {
+      @seat(client, site)
+      @sites.get_or_insert(site, Site(site)).join(edit mail, client, name)
+    }
+  }
+}
+
+fn Hall.seat(edit self, client: ClientId, site: Name) {
+  edit seated = @clients.at_to_edit(client)
+  if seated.site is not none { fail Refusal.already_seated }
+  seated.site = site
+}
+
+// ## Sites
+
+fn Hall.close_if_finished(edit self, name: Name) {
+  if @sites.at(name).is_finished() { @sites.remove(name) }
+}

@@ -1,0 +1,9 @@
+// Why a command was refused, in the words that the player is sent.
+
+pub table Refusal | message: Str {
+  unknown_command | "that isn't a command"
+  bad_name        | "a name is 1 to 16 letters and digits"
+  already_seated  | "you're already at a site"
+  name_taken      | "someone at that site has that name"
+  site_full       | "that site already has four players"
+}
