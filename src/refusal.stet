@@ -6,4 +6,6 @@ pub table Refusal | message: Str {
   already_seated  | "you're already at a site"
   name_taken      | "someone at that site has that name"
   site_full       | "that site already has four players"
+  no_such_block   | "there's no block there"
+  unsafe_slope    | "that block still holds up another"
 }
