@@ -38,6 +38,22 @@ pub spec fn is_safe_pit(terrain: Terrain, floor: Profile) -> Bool {
   }
 }
 
+// The net value of a column's blocks, from its surface down to `floor`.
+pub fn column_value(terrain: Terrain, column: Column, floor: Height) -> Int {
+  top = terrain.surface[column]
+  if floor >= top { return 0 }
+  terrain.ground[column][floor..top].sum(material => material.value)
+}
+
+// The net value of all the blocks that a pit takes.
+pub fn pit_value(terrain: Terrain, floor: Profile) -> Int {
+  claim result == range_list(0, width).sum(column => column_value(terrain, column, floor[column]))
+
+  var total = 0
+  for column in 0..width { total += column_value(terrain, column, floor[column]) }
+  total
+}
+
 pub type Hill { pub readonly terrain: Terrain, pub readonly floor: Profile }
   claim is_safe_pit(@terrain, @floor)
 
