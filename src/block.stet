@@ -19,6 +19,8 @@ pub table Material | value: Int {
   gold             | 24
 }
 
+pub fn Material.is_ore(self) -> Bool { @value > 0 }
+
 // A block holds up the one above it, and the one on each side of that.
 pub spec fn holds_up(lower: Block, upper: Block) -> Bool {
   upper.level == lower.level + 1 and -1 <= upper.column - lower.column <= 1
