@@ -8,4 +8,5 @@ pub table Refusal | message: Str {
   site_full       | "that site already has four players"
   no_such_block   | "there's no block there"
   unsafe_slope    | "that block still holds up another"
+  not_enough_cash | "you don't have that much to set aside"
 }
