@@ -95,6 +95,10 @@ pub fn Hill.dig(edit self, block: Block) -> Material {
     }
   }
 
+  claim if succeeds {
+    pit_value(@terrain, @floor) == pit_value(@terrain, old @floor) + result.value
+  }
+
   if not stands(@floor, block) { fail Refusal.no_such_block }
   if not is_ledge(@floor, block) { fail Refusal.unsafe_slope }
   @floor[block.column] -= 1

@@ -9,4 +9,8 @@ pub table Refusal | message: Str {
   no_such_block   | "there's no block there"
   unsafe_slope    | "that block still holds up another"
   not_enough_cash | "you don't have that much to set aside"
+  game_over       | "the game is over"
+  not_your_turn   | "it isn't your turn"
+  out_of_reach    | "the wheel can't swing that far"
+  blocks_apart    | "the two blocks of a bite have to touch"
 }

@@ -1,9 +1,8 @@
 // A site is where one crew gathers and plays. It decides who is told what.
+import ./bank { max_players }
 import ./command { Name }
 import ./mail { ClientId, Mail }
 import ./refusal { Refusal }
-
-const max_players = 4
 
 data Player { name: Name, client: ClientId }
 

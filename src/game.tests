@@ -1,0 +1,56 @@
+import ./sketch { at, sketch }
+
+const plain = [
+  ".............",
+  "......g......",
+]
+
+fn game_on(rows: [Str]) -> Game { Game(sketch(rows), [[0], [6], [12]]) }
+
+fn dig(first: Str, second: Str? = none) -> Move {
+  :dig(Bite { first: at(first), second: second.map(name => at(name)) })
+}
+
+fn Game.play_in_turn(edit self, moves: [Move]) {
+  for move in moves { @play(@to_move(), move) }
+}
+
+fn Game.reach(self) -> Text {
+  ledges_in_reach(@hill.floor, @wheel).map(block => block.name()).join(" ")
+}
+
+// ## Digging
+
+test "one player pays to clear the dirt, and the next takes the gold" {
+  var game = game_on(plain)
+  game.play_in_turn([dig("f2", "g2"), dig("h2", "g1")])
+  expect game.bank.cash[..3] == [18, 43, 20]
+  expect game.to_move() == 2
+}
+
+test "the wheel swings two ledges each way from its last block, however far apart they are" {
+  var game = game_on(plain)
+  expect game.reach() == "e2 f2 g2 h2 i2"
+  game.play_in_turn([dig("e2", "d2")])
+  expect game.reach() == "b2 c2 f2 g2"
+  game.play_in_turn([dig("b2", "a2")])
+  expect game.reach() == "a1 c2 f2"
+}
+
+test "a refused move changes nothing, even if its first block was fine" {
+  var game = game_on(plain)
+  expect game.play(1, dig("g2")) fails :not_your_turn
+  expect game.play(0, dig("d2")) fails :out_of_reach
+  expect game.play(0, dig("g1")) fails :unsafe_slope
+  expect game.play(0, dig("g2", "g1")) fails :unsafe_slope
+  expect game.play(0, dig("g2", "g2")) fails :no_such_block
+  expect game.play(0, dig("g2", "i2")) fails :blocks_apart
+  expect game == game_on(plain)
+}
+
+test "a game ends early if the hill runs out" {
+  var game = game_on(["..."])
+  game.play_in_turn([dig("c1", "b1"), dig("a1")])
+  expect game.is_over()
+  expect game.play(2, dig("a1")) fails :game_over
+}

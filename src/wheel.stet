@@ -1,0 +1,38 @@
+// What the digging wheel can get at.
+import ./block { Block, Column, width }
+import ./hill { Profile, is_ledge }
+
+// The swing is counted in ledges and not in columns, so that there's always something to dig.
+const swing = 2
+
+// The ledge under the wheel if there is one, and the nearest few on each side, from left to right.
+pub fn ledges_in_reach(floor: Profile, wheel: Column) -> List<Block> {
+  left = ledges_between(floor, 0, wheel)
+  under = ledges_between(floor, wheel, wheel + 1)
+  right = ledges_between(floor, wheel + 1, width)
+  left.last_items(swing) + under + right.first_items(swing)
+}
+
+fn ledges_between(floor: Profile, first: Int, end: Int) -> List<Block> {
+  var ledges = List<Block>()
+  for column in first..end {
+    if floor[column] == 0 { continue }
+    top = Block { column, level: floor[column] }
+    if is_ledge(floor, top) { ledges.push(top) }
+  }
+
+  ledges
+}
+
+// A bite is one block, or two that touch. They're taken in order, so the first can free the second.
+pub data Bite { first: Block, second: Block? = none }
+
+pub fn Bite.blocks(self) -> List<Block> {
+  if @second is some(second) { [@first, second] } else { [@first] }
+}
+
+// Blocks that meet at a corner touch too.
+pub fn Bite.is_in_one_piece(self) -> Bool {
+  second = @second else return true
+  (second.column - @first.column).abs() <= 1 and (second.level - @first.level).abs() <= 1
+}
