@@ -1,5 +1,5 @@
 // The rules of play. Nothing here knows of names, connections or clocks.
-import ./bank { Bank, Seat, max_players }
+import ./bank { Bank, Bounty, Coins, Seat, honors, max_players }
 import ./block { Block, Column, width }
 import ./hill { Hill, Terrain, pit_value, stands }
 import ./refusal { Refusal }
@@ -7,7 +7,7 @@ import ./wheel { Bite, ledges_in_reach }
 
 pub const shift_length = 36  // In turns. Two, three or four players get equal shares of them.
 
-pub type Move = dig(Bite)
+pub type Move = dig(Bite) | offer(coins: Coins, blocks: List<Block>)
 
 // The columns that each player has drilled, by seat.
 pub type Holes = List<List<Column>> where 2 <= it.size <= max_players
@@ -18,9 +18,23 @@ pub type Game {
   pub readonly bank: Bank,
   pub readonly wheel: Column = width / 2,
   pub readonly turns_played: Size = 0,
+  pub readonly must_dig: [Bool; max_players] = [false; max_players],  // for the turn after an offer
 }
   // Between them, the players have been paid or charged for each block that's gone, once.
   claim @bank.mined.sum() == pit_value(@hill.terrain, @hill.floor)
+
+  // No bounty is paid for work that isn't done, and none is left open once it is.
+  claim every bounty in @bank.bounties {
+    if bounty.status is :paid(_) {
+      every block in bounty.blocks { not stands(@hill.floor, block) }
+    }
+  }
+  claim every bounty in @bank.bounties {
+    if bounty.status is :open {
+      any block in bounty.blocks { stands(@hill.floor, block) }
+    }
+  }
+  claim every method { honors(old @bank.bounties, @bank.bounties) }
 
 pub fn Game.new(terrain: Terrain, holes: Holes) -> Game {
   Game { hill: Hill(terrain), holes, bank: Bank() }
@@ -37,13 +51,45 @@ pub fn Game.play(edit self, seat: Seat, move: Move) {
   claim if succeeds { @turns_played == old @turns_played + 1 } else { self == old self }
   claim @hill.terrain == old @hill.terrain and @holes == old @holes
 
+  // Whoever clears another player's bounty is paid for it, and nobody else is.
+  claim every number, bounty in old @bank.bounties {
+    if bounty.status is :open {
+      every payee: Seat {
+        (@bank.bounties[number].status == :paid(payee))
+          == (payee == seat
+            and seat != bounty.sponsor
+            and every block in bounty.blocks { not stands(@hill.floor, block) })
+      }
+    }
+  }
+
+  // A bounty is posted as it was offered, out of cash that its sponsor had.
+  claim if succeeds and move is :offer(coins, blocks) {
+    coins <= old @bank.cash[seat]
+      and @bank.bounties.size == old @bank.bounties.size + 1
+      and @bank.bounties.last() is some(posted)
+      and posted.sponsor == seat
+      and posted.coins == coins
+      and posted.blocks == blocks
+  }
+
+  claim if move is :dig(_) { @bank.bounties.size == old @bank.bounties.size }
+
+  // No money is still set aside after the last turn.
+  claim if succeeds and @is_over() {
+    every bounty in @bank.bounties { bounty.status is not :open }
+  }
+
   if @is_over() { fail Refusal.game_over }
   if seat != @to_move() { fail Refusal.not_your_turn }
   match move {
     :dig(bite) => @dig(seat, bite)
+    :offer(coins, blocks) => @offer(seat, coins, blocks)
   }
 
+  @must_dig[seat] = move is :offer(_, _)
   @turns_played += 1
+  if @is_over() { @bank.return_unclaimed() }
 }
 
 fn Game.dig(edit self, seat: Seat, bite: Bite) {
@@ -54,8 +100,19 @@ fn Game.dig(edit self, seat: Seat, bite: Bite) {
   bank.book(seat, hill.dig(bite.first))
   if not ledges_in_reach(@hill.floor, @wheel).has(bite.first) { fail Refusal.out_of_reach }
   if bite.second is some(second) { bank.book(seat, hill.dig(second)) }
+  bank.settle_cleared(hill.floor, seat)
 
   @hill = hill
   @bank = bank
   @wheel = (bite.second else bite.first).column
+}
+
+fn Game.offer(edit self, seat: Seat, coins: Coins, blocks: [Block]) {
+  // Unclaimed money comes back, so without this rule everyone could wait for free, and nobody dig.
+  if @must_dig[seat] { fail Refusal.must_dig }
+  if blocks.is_empty() or not blocks.all(block => stands(@hill.floor, block)) {
+    fail Refusal.no_such_block
+  }
+
+  @bank.offer(seat, coins, blocks)
 }

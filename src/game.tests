@@ -1,3 +1,6 @@
+import random
+import ./best_pit
+import ./geology
 import ./sketch { at, sketch }
 
 const plain = [
@@ -53,4 +56,59 @@ test "a game ends early if the hill runs out" {
   game.play_in_turn([dig("c1", "b1"), dig("a1")])
   expect game.is_over()
   expect game.play(2, dig("a1")) fails :game_over
+}
+
+// ## Bounties
+
+fn offer(coins: Coins, names: [Str]) -> Move { :offer(coins, names.map(name => at(name))) }
+
+test "a bounty pays the player before its sponsor to uncover the gold" {
+  var game = game_on(plain)
+  game.play_in_turn([offer(6, ["f2", "g2"]), dig("i2")])
+  expect game.bank.cash[..3] == [14, 19, 20]
+  game.play_in_turn([dig("g2", "f2"), dig("h2", "g1")])
+  expect game.bank.cash[..3] == [37, 19, 24]
+}
+
+test "an offer needs cash, and blocks that are still there" {
+  var game = game_on(plain)
+  expect game.play(0, offer(21, ["g2"])) fails :not_enough_cash
+  expect game.play(0, offer(1, ["g2", "g3"])) fails :no_such_block
+  expect game.play(0, offer(1, [])) fails :no_such_block
+  expect game == game_on(plain)
+}
+
+test "a player has to dig between two offers" {
+  var game = game_on(plain)
+  game.play_in_turn([offer(1, ["a1"]), offer(1, ["a1"]), offer(1, ["a1"])])
+  expect game.play(0, offer(1, ["a1"])) fails :must_dig
+  game.play_in_turn([dig("g2"), dig("h2"), dig("i2"), offer(1, ["a1"])])
+}
+
+test "the last turn can still earn a bounty" {
+  var game = game_on([".."])
+  game.play_in_turn([offer(6, ["a1"]), dig("b1", "a1")])
+  expect game.is_over()
+  expect game.bank.cash[..3] == [14, 24, 20]
+}
+
+test "any game runs its full shift, and ends with the cash that was dug" (seed: Int) {
+  var rng = random.new(seed)
+  players = rng.between(2, 4)
+  terrain = geology.new_terrain(edit rng)
+  var game = Game(terrain, geology.drill(edit rng, terrain, players))
+  while not game.is_over() {
+    seat = game.to_move()
+    ledges = rng.sample(ledges_in_reach(game.hill.floor, game.wheel), 2)
+    if game.bank.cash[seat] > 0 and not game.must_dig[seat] and rng.chance(0.3) {
+      game.play(seat, :offer(rng.between(1, game.bank.cash[seat]), ledges))
+    } else {
+      game.play(seat, :dig(Bite { first: ledges[0] }))
+    }
+  }
+
+  dug = pit_value(terrain, game.hill.floor)
+  expect game.turns_played == shift_length
+  expect game.bank.cash[..players].sum() == 20 * players + dug
+  expect dug <= pit_value(terrain, best_pit.find(terrain))
 }

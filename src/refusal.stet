@@ -13,4 +13,5 @@ pub table Refusal | message: Str {
   not_your_turn   | "it isn't your turn"
   out_of_reach    | "the wheel can't swing that far"
   blocks_apart    | "the two blocks of a bite have to touch"
+  must_dig        | "you offered a bounty last turn, so this turn you have to dig"
 }
