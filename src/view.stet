@@ -1,0 +1,59 @@
+// What one player may know of a game. Their screen is drawn from this alone.
+import ./bank { Bank, Seat }
+import ./block { Block, Column, Material, max_height, width }
+import ./game { Game }
+import ./hill { Profile }
+
+pub data View {
+  surface: Profile,
+  floor: Profile,
+  known: [[Material?; max_height]; width],
+  holes: List<Column>,  // the viewer's own
+  wheel: Column,
+  bank: Bank,
+}
+
+pub fn View.material(self, block: Block) -> Material? { @known[block.column][block.level - 1] }
+
+// A block is hidden from a player while another lies on it, unless they drilled its column.
+pub spec fn is_hidden(game: Game, seat: Seat, block: Block) -> Bool {
+  block.level < game.hill.floor[block.column]
+    and not (seat < game.holes.size and game.holes[seat].has(block.column))
+}
+
+pub fn View.new(game: Game, seat: Seat) -> View {
+  require seat < game.holes.size
+  claim every block: Block {
+    result.material(block)
+      == if is_hidden(game, seat, block) { none } else { game.hill.terrain.material(block) }
+  }
+
+  holes = game.holes[seat]
+  var known: [[Material?; max_height]; width] = [[none; max_height]; width]
+  for column in 0..width {
+    lowest = if holes.has(column) { 1 } else { game.hill.floor[column] }
+    known[column] = reveal_from(game.hill.terrain.ground[column], lowest)
+  }
+
+  View {
+    surface: game.hill.terrain.surface,
+    floor: game.hill.floor,
+    known,
+    holes,
+    wheel: game.wheel,
+    bank: game.bank,
+  }
+}
+
+fn reveal_from(column: [Material; max_height], lowest_level: Int) -> [Material?; max_height] {
+  claim every row in 0..max_height {
+    result[row] == if row + 1 >= lowest_level { column[row] } else { none }
+  }
+
+  var known: [Material?; max_height] = [none; max_height]
+  for row in 0..max_height {
+    if row + 1 >= lowest_level { known[row] = column[row] }
+  }
+
+  known
+}
