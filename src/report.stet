@@ -1,0 +1,85 @@
+// What the whole crew is told: each move as it's made, and the results at the end.
+import ./bank { Seat, stake }
+import ./best_pit
+import ./game { Game, Move }
+import ./hill { Profile, Terrain, pit_value, stands }
+import ./screen { describe, signed }
+
+// Tells of a move and the bounties that it settled. `names` has the players' names, by seat.
+pub fn of_move(before: Game, move: Move, after: Game, names: [Text]) -> Text {
+  mover = names[before.to_move()]
+  var lines = List<Text>()
+  match move {
+    :dig(bite) => {
+      taken = bite.blocks().map(block => {
+        material = after.hill.terrain.material(block)
+        "{block.name()} ({material.name} {signed(material.value)})"
+      })
+
+      lines.push("* {mover} digs {taken.join(" and ")}.")
+    }
+    :offer(coins, blocks) => {
+      lines.push("* {mover} offers {coins} for clearing {screen.block_names(blocks)}.")
+    }
+  }
+
+  for number, bounty in after.bank.bounties {
+    if before.bank.bounties.get(number) == bounty { continue }
+    match bounty.status {
+      :open => {}
+      :paid(payee) => lines.push("* {names[payee]} collects {describe(bounty, names)}.")
+      :returned => lines.push("* {describe(bounty, names)} is returned.")
+    }
+  }
+
+  lines.join("\n")
+}
+
+// Lays the whole hill open, and sets the crew's pit beside the best one.
+pub fn results(game: Game, names: [Text]) -> Text {
+  proved require game.is_over()
+
+  terrain = game.hill.terrain
+  best = best_pit.find(terrain)
+  missed = pit_value(terrain, best) - pit_value(terrain, game.hill.floor)
+  [
+    "",
+    "The shift is over.",
+    "",
+    pit("The [pit] you dug", terrain, game.hill.floor),
+    "",
+    pit("The best [pit] you could have dug together", terrain, best),
+    "",
+    if missed == 0 {
+      "No crew could do better."
+    } else {
+      "Between you, you missed out on {missed}."
+    },
+    standings(game, names),
+  ].join("\n")
+}
+
+fn pit(title: Str, terrain: Terrain, floor: Profile) -> Text {
+  size = (terrain.surface.sum() - floor.sum()).with_noun("block", "blocks")
+  picture = screen.grid(block => {
+    if not stands(terrain.surface, block) { return screen.blank_cell }
+    material = terrain.material(block)
+    if stands(floor, block) { "{screen.texture(material)} " } else { "[{screen.label(material)}] " }
+  })
+
+  "{title}: {size}, net {signed(pit_value(terrain, floor))}\n{picture}"
+}
+
+fn standings(game: Game, names: [Text]) -> Text {
+  bank = game.bank
+  seats = List.filled_by(names.size, seat => Seat(seat)).sorted_by(seat => -bank.cash[seat])
+  var lines = seats.map(seat => {
+    from_bounties = bank.cash[seat] - stake - bank.mined[seat]
+    sources = "digging {signed(bank.mined[seat])}, bounties {signed(from_bounties)}"
+    "  {names[seat]} ends with {bank.cash[seat]} ({sources})"
+  })
+
+  winners = seats.filter(seat => bank.cash[seat] == bank.cash[seats[0]]).map(seat => names[seat])
+  lines.push("{winners.join(" and ")} {if winners.size == 1 { "wins" } else { "share the win" }}.")
+  lines.join("\n")
+}
