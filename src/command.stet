@@ -1,19 +1,41 @@
 // The lines that a player can type.
+import ./bank { Coins }
+import ./block { Block }
+import ./game { Move }
 import ./refusal { Refusal }
+import ./wheel { Bite }
 
 // Other players see a name, so it mustn't be able to pass for a message or steer a terminal.
 pub type Name = Text
   where 1 <= it.size <= 16 and it.bytes.all(byte => byte is 'a'..='z' | '0'..='9')
 
-pub type Command = join(site: Name, name: Name)
+pub type Command = join(site: Name, name: Name) | start | play(Move) | look
 
 // Upper and lower case are the same everywhere, even in names.
 pub fn parse(line: [u8]) -> Command {
   text = line.utf8_lossy().lower_ascii()
-  match text.words().list() {
+  words = text.words().list()
+  match words {
     ["join", site, name] => :join(parse_name(site), parse_name(name))
+    ["start"] => :start
+    ["dig", first] => :play(:dig(Bite { first: parse_block(first) }))
+    ["dig", first, second] => {
+      :play(:dig(Bite { first: parse_block(first), second: parse_block(second) }))
+    }
+    ["offer", coins, _, ..] => :play(:offer(parse_coins(coins), parse_blocks(words[2..])))
+    ["look"] => :look
     else => fail Refusal.unknown_command
   }
 }
 
 fn parse_name(word: Str) -> Name { Name.of(word) else fail Refusal.bad_name }
+
+fn parse_coins(word: Str) -> Coins {
+  number = word.to_int() else fail Refusal.bad_coins
+  Coins.of(number) else fail Refusal.bad_coins
+}
+
+fn parse_block(word: Str) -> Block { Block.from_name(word) else fail Refusal.bad_block }
+
+// A block that's named twice counts once.
+fn parse_blocks(words: [Str]) -> List<Block> { Set.of(words.map(parse_block)).keys() }

@@ -5,7 +5,7 @@ import tasks
 import ./command { Command, Name }
 import ./mail { ClientId, Letter, Mail }
 import ./refusal { Refusal }
-import ./site { Site }
+import ./site { Settings, Site }
 
 const max_outbox_size = 64 << 10  // A client that falls further behind than this is disconnected.
 const output_added = tasks.Notify.new()
@@ -16,6 +16,7 @@ pub data Outbox { text: Text = "", is_last: Bool = false }
 data Client { outbox: Outbox = Outbox {}, site: Name? = none }
 
 pub type Hall {
+  settings: Settings,
   clients: Table<ClientId, Client> = Table(),
   sites: Table<Name, Site> = Table(),
   connections_so_far: Int = 0,
@@ -28,10 +29,12 @@ fn Hall.visit_tables(edit self, edit visitor: Visitor) {
   @sites.visit(edit visitor)
 }
 
-pub fn new() -> SharedState<Hall> { shared_state.new(Hall {}, Hall.visit_tables) }
+pub fn new(settings: Settings) -> SharedState<Hall> {
+  shared_state.new(Hall { settings }, Hall.visit_tables)
+}
 
 // Makes a change and posts its mail in one step, so everyone hears of events in the same order.
-pub fn change<E>(make: pure fn(edit Hall, edit Mail) fails E) {
+pub fn change<E>(make: fn(edit Hall, edit Mail) fails E) {
   shared_state.change(Shared, (hall, tx) => {
     var mail = Mail {}
     make(edit hall, edit mail)
@@ -77,8 +80,7 @@ pub fn connect() -> ClientId {
 
 pub fn Hall.disconnect(edit self, edit mail: Mail, client: ClientId) {
   if @clients.at(client).site is some(name) {
-    @sites.at_to_edit(name).disconnect(edit mail, client)
-    @close_if_finished(name)
+    @update_site(name, site => site.disconnect(edit mail, client))
   }
 
   @clients.remove(client)
@@ -88,8 +90,11 @@ pub fn Hall.run(edit self, edit mail: Mail, client: ClientId, command: Command) 
   match command {
     :join(site, name) => {
       @seat(client, site)
-      @sites.get_or_insert(site, Site(site)).join(edit mail, client, name)
+      @sites.get_or_insert(site, Site(site, @settings)).join(edit mail, client, name)
     }
+    :start => @update_site(@site_of(client), site => site.start(edit mail))
+    :play(move) => @update_site(@site_of(client), site => site.play(edit mail, client, move))
+    :look => @sites.at(@site_of(client)).look(edit mail, client)
   }
 }
 
@@ -99,8 +104,18 @@ fn Hall.seat(edit self, client: ClientId, site: Name) {
   seated.site = site
 }
 
+fn Hall.site_of(self, client: ClientId) -> Name {
+  @clients.at(client).site else fail Refusal.not_seated
+}
+
 // ## Sites
 
-fn Hall.close_if_finished(edit self, name: Name) {
-  if @sites.at(name).is_finished() { @sites.remove(name) }
+// If the update finishes the site, its name is free again and so are its players.
+fn Hall.update_site<E>(edit self, name: Name, update: fn(edit Site) fails E) {
+  edit site = @sites.at_to_edit(name)
+  update(edit site)
+  if not site.is_finished() { return }
+
+  for client in site.clients() { @clients.at_to_edit(client).site = none }
+  @sites.remove(name)
 }

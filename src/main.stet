@@ -5,16 +5,18 @@ import net
 import tasks
 import server/listener
 import ./hall { Shared }
+import ./site { Settings }
 import ./talk
 
 data Options is cli.Cli {
   listen: net.Address,  // where players connect
+  seed: Int?,           // deals the same hill in every game, for practice
 }
 
 // The exit code is 2 for a bad option, and 1 for any other failure.
 fn main() {
-  Options { listen: address } = cli.read<Options>("who-digs-the-dirt")
-  with Shared = hall.new() {
+  Options { listen: address, seed } = cli.read<Options>("who-digs-the-dirt")
+  with Shared = hall.new(Settings { seed }) {
     has_listened = listener.serve(
       address.host,
       address.port,

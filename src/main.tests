@@ -4,7 +4,7 @@ import tasks
 import server/scenarios { checkpoint, close, send_sigterm, write_bytes }
 
 fn with_server(scenario: fn()) {
-  scenarios.run(main, settings: ["--listen", "127.0.0.1:8090"], scenario)
+  scenarios.run(main, settings: ["--listen", "127.0.0.1:8090", "--seed", "1"], scenario)
 }
 
 // Sends a line on the named connection, which stays open, and returns all that it hasn't yet read.
@@ -48,6 +48,85 @@ test "of six who join at once, four get seats" with scenarios {
     replies = simulate(only: [], () => tasks.map_index(6, i => send("p{i}", "join quarry p{i}")))
     expect replies.count(reply => reply.contains("joins quarry")) == 4
     expect replies.count(reply => reply.contains("already has four players")) == 2
+  })
+}
+
+// ## Playing
+
+// Starts a game, with nothing left for anyone to read.
+fn begin(names: [Str]) {
+  gather(names)
+  _ = send(names[0], "start")
+  for name in names[1..] { _ = receive(name) }
+}
+
+// What follows `label` on the last line that has it.
+fn field(text: Str, label: Str) -> Text {
+  line = text.lines().last_where(line => line.contains(label)) else panic("no {label} in {text}")
+  line.cut_text(label).1 else panic("the line has the label")
+}
+
+fn first_in_reach(screen: Str) -> Text { field(screen, "[In reach]: ")[..2] }
+
+fn dig_anything(name: Str) -> Text { send(name, "dig {first_in_reach(send(name, "look"))}") }
+
+test "a game needs two players, and admits no more once it starts" with scenarios {
+  with_server(() => {
+    expect send("ann", "start").ends_with("No: join a site first.\n")
+    gather(["ann"])
+    expect send("ann", "start") == "No: a game needs at least two players.\n"
+    expect send("ann", "dig a1") == "No: the game hasn't started.\n"
+    begin(["bob"])
+    expect send("bob", "start") == "No: that game has already started.\n"
+    expect send("cy", "join quarry cy").ends_with("No: that game has already started.\n")
+    expect send("cy", "join gulch cy").contains("cy joins gulch")
+  })
+}
+
+test "each player is shown their own samples, and nobody else's" with scenarios {
+  with_server(() => {
+    names = ["ann", "bob", "cy", "di"]
+    gather(names)
+    first_screen = send("ann", "start")
+    var all_holes = Set<Text>()
+    for name in names {
+      screen = if name == "ann" { first_screen } else { receive(name) }
+      var sampled = Set<Text>()
+      for row in screen.lines().filter(line => line.get(0) is some('1'..='8')) {
+        for at, byte in row.bytes {
+          if byte == '(' { sampled.add("{Char(u8('a') + u8(at / 5))}") }
+        }
+      }
+
+      expect sampled.keys().sorted().join(" ") == field(screen, "(Your samples): ")
+      expect screen.ends_with(send(name, "look"))
+      all_holes.add_all(sampled)
+    }
+
+    expect all_holes.size == 12
+  })
+}
+
+test "a whole game ends with the best pit, and frees the site for another" with scenarios {
+  with_server(() => {
+    names = ["ann", "bob", "cy"]
+    begin(names)
+    for turn in 0..35 { expect not dig_anything(names[turn % 3]).contains("[pit]") }
+    results = dig_anything("cy").cut_text("The shift is over.").1 else panic("no results")
+    expect results.contains("The best [pit] you could have dug together")
+    expect receive("ann").ends_with(results) and receive("bob").ends_with(results)
+    expect send("bob", "join quarry bob").contains("The crew is bob.")
+  })
+}
+
+test "when everyone grabs for a bounty at once, it's paid once" with scenarios {
+  with_server(() => {
+    names = ["ann", "bob", "cy"]
+    begin(names)
+    block = first_in_reach(send("ann", "look"))
+    expect field(send("ann", "offer 7 {block}"), "Cash: ") == "ann 13, bob 20, cy 20"
+    _ = simulate(only: [], () => tasks.map(names, name => send(name, "dig {block}\ndig {block}")))
+    expect field(send("ann", "look"), "Cash: ") == "ann 13, bob 26, cy 20"
   })
 }
 

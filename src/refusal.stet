@@ -3,9 +3,15 @@
 pub table Refusal | message: Str {
   unknown_command | "that isn't a command"
   bad_name        | "a name is 1 to 16 letters and digits"
+  bad_block       | "a block is a column and a level, from a1 to m8"
+  bad_coins       | "a bounty is a whole number of coins, at least 1"
+  not_seated      | "join a site first"
   already_seated  | "you're already at a site"
   name_taken      | "someone at that site has that name"
   site_full       | "that site already has four players"
+  too_few_players | "a game needs at least two players"
+  already_started | "that game has already started"
+  not_started     | "the game hasn't started"
   no_such_block   | "there's no block there"
   unsafe_slope    | "that block still holds up another"
   not_enough_cash | "you don't have that much to set aside"

@@ -1,38 +1,113 @@
-// A site is where one crew gathers and plays. It decides who is told what.
-import ./bank { max_players }
+// A site is where one crew gathers and plays one game. It decides who is told what.
+import random
+import ./bank { Seat, max_players }
 import ./command { Name }
+import ./game { Game, Move, shift_length }
+import ./geology
 import ./mail { ClientId, Mail }
 import ./refusal { Refusal }
+import ./report
+import ./screen
+import ./view { View }
 
-data Player { name: Name, client: ClientId }
+// With a seed, every game is dealt the same hill.
+pub data Settings { seed: Int? }
 
-pub type Site { name: Name, players: List<Player> = [] }
+type Presence = here(ClientId) | away
+data Player { name: Name, presence: Presence }
 
-pub fn Site.new(name: Name) -> Site { Site { name } }
+// A player's seat is their place in `players`, which doesn't change once there's a game.
+pub type Site { name: Name, settings: Settings, players: List<Player> = [], game: Game? = none }
 
-pub fn Site.is_finished(self) -> Bool { @players.is_empty() }
+pub fn Site.new(name: Name, settings: Settings) -> Site { Site { name, settings } }
+
+pub fn Site.is_finished(self) -> Bool {
+  @clients().is_empty() or (@game is some(game) and game.is_over())
+}
+
+pub fn Site.clients(self) -> List<ClientId> {
+  @players.filter_map(player => if player.presence is :here(client) { client } else { none })
+}
 
 fn Site.names(self) -> List<Text> { @players.map(player => "{player.name}") }
 
-fn Site.announce(self, edit mail: Mail, text: Str) {
-  for player in @players { mail.tell(player.client, text) }
+fn Site.seat_of(self, client: ClientId) -> Seat {
+  @players.find_where(player => player.presence == :here(client))
+    else panic("the hall passes on only a site's own clients")
 }
 
+// ## Coming and going
+
 pub fn Site.join(edit self, edit mail: Mail, client: ClientId, name: Name) {
+  if @game is not none { fail Refusal.already_started }
   if @players.size == max_players { fail Refusal.site_full }
   if @players.any(player => player.name == name) { fail Refusal.name_taken }
 
-  @players.push(Player { name, client })
+  @players.push(Player { name, presence: :here(client) })
   @announce(edit mail, "* {name} joins {@name}. The crew is {@names().join(", ")}.")
 }
 
 pub fn Site.disconnect(edit self, edit mail: Mail, client: ClientId) {
   seat = @seat_of(client)
   @announce(edit mail, "* {@players[seat].name} leaves.")
-  _ = @players.remove(seat)
+  if @game is none { _ = @players.remove(seat) } else { @players[seat].presence = :away }
 }
 
-fn Site.seat_of(self, client: ClientId) -> Int {
-  @players.find_where(player => player.client == client)
-    else panic("the hall passes on only a site's own clients")
+// ## Playing
+
+pub fn Site.start(edit self, edit mail: Mail) {
+  if @game is not none { fail Refusal.already_started }
+  if @players.size < 2 { fail Refusal.too_few_players }
+
+  var rng = random.new(
+    if @settings.seed is some(seed) { i128(seed) } else { i128(Random.bytes(8).load_le64(0)) }
+  )
+  terrain = geology.new_terrain(edit rng)
+  @game = Game(terrain, geology.drill(edit rng, terrain, @players.size))
+  @announce(edit mail, "* The shift begins. The order is {@names().join(", ")}.")
+  @begin_turn(edit mail)
+}
+
+pub fn Site.play(edit self, edit mail: Mail, client: ClientId, move: Move) {
+  @make_move(edit mail, @seat_of(client), move)
+  @begin_turn(edit mail)
+}
+
+fn Site.make_move(edit self, edit mail: Mail, seat: Seat, move: Move) {
+  before = @game else fail Refusal.not_started
+  var after = before
+  after.play(seat, move)
+  @announce(edit mail, report.of_move(before, move, after, @names()))
+  @game = after
+}
+
+// Shows each player the new position, or the results if no turn is left.
+fn Site.begin_turn(self, edit mail: Mail) {
+  game = @game else panic("turns begin only after the start")
+  if game.is_over() { return @announce(edit mail, report.results(game, @names())) }
+  for client in @clients() { mail.tell(client, @screen_for(game, client)) }
+}
+
+// ## Telling
+
+pub fn Site.look(self, edit mail: Mail, client: ClientId) {
+  mail.tell(client, @screen_for(@game else fail Refusal.not_started, client))
+}
+
+fn Site.screen_for(self, game: Game, client: ClientId) -> Text {
+  seat = @seat_of(client)
+  prompt = if seat != game.to_move() {
+    "Waiting for {@players[game.to_move()].name}."
+  } else if game.must_dig[seat] {
+    "Your move: dig BLOCK [BLOCK]"
+  } else {
+    "Your move: dig BLOCK [BLOCK], or offer COINS BLOCK..."
+  }
+
+  board = screen.board(View(game, seat), @names())
+  "\nTurn {game.turns_played + 1} of {shift_length}\n{board}\n{prompt}"
+}
+
+fn Site.announce(self, edit mail: Mail, text: Str) {
+  for client in @clients() { mail.tell(client, text) }
 }
