@@ -9,7 +9,7 @@ import ./wheel { Bite }
 pub type Name = Text
   where 1 <= it.size <= 16 and it.bytes.all(byte => byte is 'a'..='z' | '0'..='9')
 
-pub type Command = join(site: Name, name: Name) | start | play(Move) | look
+pub type Command = join(site: Name, name: Name) | start | play(Move) | look | leave
 
 // Upper and lower case are the same everywhere, even in names.
 pub fn parse(line: [u8]) -> Command {
@@ -24,6 +24,7 @@ pub fn parse(line: [u8]) -> Command {
     }
     ["offer", coins, _, ..] => :play(:offer(parse_coins(coins), parse_blocks(words[2..])))
     ["look"] => :look
+    ["leave"] => :leave
     else => fail Refusal.unknown_command
   }
 }

@@ -95,6 +95,10 @@ pub fn Hall.run(edit self, edit mail: Mail, client: ClientId, command: Command) 
     :start => @update_site(@site_of(client), site => site.start(edit mail))
     :play(move) => @update_site(@site_of(client), site => site.play(edit mail, client, move))
     :look => @sites.at(@site_of(client)).look(edit mail, client)
+    :leave => {
+      @update_site(@site_of(client), site => site.leave(edit mail, client))
+      @clients.at_to_edit(client).site = none
+    }
   }
 }
 
@@ -109,6 +113,30 @@ fn Hall.site_of(self, client: ClientId) -> Name {
 }
 
 // ## Sites
+
+// Ends the turns that run out of time, until it's canceled.
+pub fn keep_time() {
+  while tasks.sleep(1s) is :woke {
+    now = Clock.monotonic()
+    overdue =
+      shared_state.read(Shared, hall => hall.sites.keys_where((_, site) => site.is_overdue(now)))
+    for name in overdue {
+      // A panic at one site mustn't end the server.
+      tasks.isolated(() => end_overdue_turn(name)) catch why {
+        Log.line("couldn't end a turn: {why}")
+      }
+    }
+  }
+}
+
+// Players may have moved, or even finished, since the site was found to be overdue.
+fn end_overdue_turn(name: Name) {
+  change((hall, mail) => {
+    if hall.sites.has(name) {
+      hall.update_site(name, site => site.end_turn_if_overdue(edit mail))
+    }
+  })
+}
 
 // If the update finishes the site, its name is free again and so are its players.
 fn Hall.update_site<E>(edit self, name: Name, update: fn(edit Site) fails E) {

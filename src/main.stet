@@ -8,15 +8,19 @@ import ./hall { Shared }
 import ./site { Settings }
 import ./talk
 
+// Four turns of the longest kind still fit in talk.options' idle timeout.
+type TurnSeconds = Int where 1 <= it <= 600
+
 data Options is cli.Cli {
-  listen: net.Address,  // where players connect
-  seed: Int?,           // deals the same hill in every game, for practice
+  listen: net.Address,              // where players connect
+  turn_seconds: TurnSeconds = 120,  // how long a player has to move, up to 600
+  seed: Int?,                       // deals the same hill in every game, for practice
 }
 
 // The exit code is 2 for a bad option, and 1 for any other failure.
 fn main() {
-  Options { listen: address, seed } = cli.read<Options>("who-digs-the-dirt")
-  with Shared = hall.new(Settings { seed }) {
+  Options { listen: address, turn_seconds, seed } = cli.read<Options>("who-digs-the-dirt")
+  with Shared = hall.new(Settings { seed, turn_time: Duration.from_seconds(turn_seconds) }) {
     has_listened = listener.serve(
       address.host,
       address.port,
@@ -24,6 +28,7 @@ fn main() {
       port => Console.line("listening on {address.line_with_port(port)}"),
       connection => talk.handle_connection(edit connection),
       talk.send_goodbye,
+      background: hall.keep_time,
     )
     if not has_listened { tasks.quit(1) }
   }

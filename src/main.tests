@@ -1,7 +1,7 @@
 // These tests run the real main on a simulated network and clock, so a wait takes no time and a
 // race can be repeated.
 import tasks
-import server/scenarios { checkpoint, close, send_sigterm, write_bytes }
+import server/scenarios { checkpoint, close, send_sigterm, wait, write_bytes }
 
 fn with_server(scenario: fn()) {
   scenarios.run(main, settings: ["--listen", "127.0.0.1:8090", "--seed", "1"], scenario)
@@ -127,6 +127,43 @@ test "when everyone grabs for a bounty at once, it's paid once" with scenarios {
     expect field(send("ann", "offer 7 {block}"), "Cash: ") == "ann 13, bob 20, cy 20"
     _ = simulate(only: [], () => tasks.map(names, name => send(name, "dig {block}\ndig {block}")))
     expect field(send("ann", "look"), "Cash: ") == "ann 13, bob 26, cy 20"
+  })
+}
+
+// ## Stalling and leaving
+
+test "the foreman digs for a player who runs out of time, whatever they type" with scenarios {
+  with_server(() => {
+    begin(["ann", "bob"])
+    wait(110s)
+    _ = send("ann", "look\ndig a1\nstart")
+    expect receive("bob") == ""
+    wait(10s)
+    news = receive("bob")
+    expect news.starts_with("* The foreman takes ann's turn.\n* ann digs ")
+    expect field(news, "Turn ") == "2 of 36, 120s left"
+    expect dig_anything("bob").ends_with("Waiting for ann.\n")
+  })
+}
+
+test "nobody waits for a player who has left" with scenarios {
+  with_server(() => {
+    begin(["ann", "bob"])
+    expect send("ann", "leave") == "* ann leaves.\n"
+    expect field(receive("bob"), "Turn ").starts_with("2 of")
+    expect field(dig_anything("bob"), "Turn ").starts_with("4 of")
+    expect send("ann", "look") == "No: join a site first.\n"
+  })
+}
+
+test "a player who hangs up is waited for only once" with scenarios {
+  with_server(() => {
+    begin(["ann", "bob"])
+    close("ann")
+    expect receive("bob") == "* ann has lost the connection.\n"
+    wait(120s)
+    expect field(receive("bob"), "Turn ").starts_with("2 of")
+    expect field(dig_anything("bob"), "Turn ").starts_with("4 of")
   })
 }
 

@@ -2,6 +2,7 @@
 import random
 import ./bank { Seat, max_players }
 import ./command { Name }
+import ./foreman
 import ./game { Game, Move, shift_length }
 import ./geology
 import ./mail { ClientId, Mail }
@@ -11,13 +12,21 @@ import ./screen
 import ./view { View }
 
 // With a seed, every game is dealt the same hill.
-pub data Settings { seed: Int? }
+pub data Settings { seed: Int?, turn_time: Duration }
 
-type Presence = here(ClientId) | away
+// The game waits one turn's time for a player who is away, and not at all for one who is gone.
+type Presence = here(ClientId) | away | gone
+
 data Player { name: Name, presence: Presence }
 
 // A player's seat is their place in `players`, which doesn't change once there's a game.
-pub type Site { name: Name, settings: Settings, players: List<Player> = [], game: Game? = none }
+pub type Site {
+  name: Name,
+  settings: Settings,
+  players: List<Player> = [],
+  game: Game? = none,
+  deadline: MonotonicTime? = none,  // for the current turn
+}
 
 pub fn Site.new(name: Name, settings: Settings) -> Site { Site { name, settings } }
 
@@ -36,6 +45,8 @@ fn Site.seat_of(self, client: ClientId) -> Seat {
     else panic("the hall passes on only a site's own clients")
 }
 
+fn Site.started_game(self) -> read Game { @game else panic("there are no turns before the start") }
+
 // ## Coming and going
 
 pub fn Site.join(edit self, edit mail: Mail, client: ClientId, name: Name) {
@@ -48,9 +59,23 @@ pub fn Site.join(edit self, edit mail: Mail, client: ClientId, name: Name) {
 }
 
 pub fn Site.disconnect(edit self, edit mail: Mail, client: ClientId) {
+  if @game is none { return @leave(edit mail, client) }
+
+  seat = @seat_of(client)
+  @players[seat].presence = :away
+  @announce(edit mail, "* {@players[seat].name} has lost the connection.")
+}
+
+pub fn Site.leave(edit self, edit mail: Mail, client: ClientId) {
   seat = @seat_of(client)
   @announce(edit mail, "* {@players[seat].name} leaves.")
-  if @game is none { _ = @players.remove(seat) } else { @players[seat].presence = :away }
+  if @game is none {
+    _ = @players.remove(seat)
+    return
+  }
+
+  @players[seat].presence = :gone
+  if @started_game().to_move() == seat { @begin_turn(edit mail) }
 }
 
 // ## Playing
@@ -81,9 +106,34 @@ fn Site.make_move(edit self, edit mail: Mail, seat: Seat, move: Move) {
   @game = after
 }
 
-// Shows each player the new position, or the results if no turn is left.
-fn Site.begin_turn(self, edit mail: Mail) {
-  game = @game else panic("turns begin only after the start")
+pub fn Site.is_overdue(self, now: MonotonicTime) -> Bool {
+  @deadline is some(deadline) and deadline <= now
+}
+
+pub fn Site.end_turn_if_overdue(edit self, edit mail: Mail) {
+  if not @is_overdue(Clock.monotonic()) { return }
+
+  seat = @started_game().to_move()
+  if @players[seat].presence is :away { @players[seat].presence = :gone }
+  @stand_in(edit mail)
+  @begin_turn(edit mail)
+}
+
+fn Site.stand_in(edit self, edit mail: Mail) {
+  seat = @started_game().to_move()
+  @announce(edit mail, "* The foreman takes {@players[seat].name}'s turn.")
+  bite = foreman.choose(View(@started_game(), seat))
+  @make_move(edit mail, seat, :dig(bite)) catch _ { panic("a ledge in reach can always be dug") }
+}
+
+// Moves on to a player who is worth waiting for, and shows everyone the position or the results.
+fn Site.begin_turn(edit self, edit mail: Mail) {
+  while not @started_game().is_over() and @players[@started_game().to_move()].presence is :gone {
+    @stand_in(edit mail)
+  }
+
+  @deadline = Clock.monotonic() + @settings.turn_time
+  game = @started_game()
   if game.is_over() { return @announce(edit mail, report.results(game, @names())) }
   for client in @clients() { mail.tell(client, @screen_for(game, client)) }
 }
@@ -105,7 +155,9 @@ fn Site.screen_for(self, game: Game, client: ClientId) -> Text {
   }
 
   board = screen.board(View(game, seat), @names())
-  "\nTurn {game.turns_played + 1} of {shift_length}\n{board}\n{prompt}"
+  deadline = @deadline else panic("every turn has a deadline")
+  seconds = max((deadline - Clock.monotonic()).ms().ceil_div(1000), 0)
+  "\nTurn {game.turns_played + 1} of {shift_length}, {seconds}s left\n{board}\n{prompt}"
 }
 
 fn Site.announce(self, edit mail: Mail, text: Str) {

@@ -9,7 +9,7 @@ import ./mail { ClientId }
 const max_line_size = 1024
 
 pub const options: listener.Options = listener.Options {
-  idle_timeout: 30m,  // It can take a while to gather a crew.
+  idle_timeout: 1h,  // It can take a while to gather a crew, or for a turn to come around.
   read_timeout: 2m,
   shutdown_timeout: 4s,
   files_per_connection: 0,
