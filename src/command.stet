@@ -9,7 +9,13 @@ import ./wheel { Bite }
 pub type Name = Text
   where 1 <= it.size <= 16 and it.bytes.all(byte => byte is 'a'..='z' | '0'..='9')
 
-pub type Command = join(site: Name, name: Name) | start | play(Move) | look | leave
+pub type Command =
+  | join(site: Name, name: Name)
+  | rejoin(site: Name, key: Text)
+  | start
+  | play(Move)
+  | look
+  | leave
 
 // Upper and lower case are the same everywhere, even in names.
 pub fn parse(line: [u8]) -> Command {
@@ -17,6 +23,7 @@ pub fn parse(line: [u8]) -> Command {
   words = text.words().list()
   match words {
     ["join", site, name] => :join(parse_name(site), parse_name(name))
+    ["rejoin", site, key] => :rejoin(parse_name(site), key)
     ["start"] => :start
     ["dig", first] => :play(:dig(Bite { first: parse_block(first) }))
     ["dig", first, second] => {

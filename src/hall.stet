@@ -7,6 +7,7 @@ import ./mail { ClientId, Letter, Mail }
 import ./refusal { Refusal }
 import ./site { Settings, Site }
 
+pub const max_clients = 2000
 const max_outbox_size = 64 << 10  // A client that falls further behind than this is disconnected.
 const output_added = tasks.Notify.new()
 
@@ -90,14 +91,20 @@ pub fn Hall.run(edit self, edit mail: Mail, client: ClientId, command: Command) 
   match command {
     :join(site, name) => {
       @seat(client, site)
+      if not @sites.has(site) { @make_room_for_site() }
       @sites.get_or_insert(site, Site(site, @settings)).join(edit mail, client, name)
+    }
+    :rejoin(name, key) => {
+      @seat(client, name)
+      edit site = @sites.get_to_edit(name) else fail Refusal.wrong_key
+      if site.rejoin(edit mail, client, key) is some(displaced) { @unseat(displaced) }
     }
     :start => @update_site(@site_of(client), site => site.start(edit mail))
     :play(move) => @update_site(@site_of(client), site => site.play(edit mail, client, move))
     :look => @sites.at(@site_of(client)).look(edit mail, client)
     :leave => {
       @update_site(@site_of(client), site => site.leave(edit mail, client))
-      @clients.at_to_edit(client).site = none
+      @unseat(client)
     }
   }
 }
@@ -107,6 +114,8 @@ fn Hall.seat(edit self, client: ClientId, site: Name) {
   if seated.site is not none { fail Refusal.already_seated }
   seated.site = site
 }
+
+fn Hall.unseat(edit self, client: ClientId) { @clients.at_to_edit(client).site = none }
 
 fn Hall.site_of(self, client: ClientId) -> Name {
   @clients.at(client).site else fail Refusal.not_seated
@@ -138,12 +147,23 @@ fn end_overdue_turn(name: Name) {
   })
 }
 
+// A game outlives its connections for a few turns, so abandoned ones could pile up. Once there are
+// as many sites as there can be clients, the deserted game with the fewest turns played is dropped.
+fn Hall.make_room_for_site(edit self) {
+  if @sites.size() < max_clients { return }
+
+  deserted = @sites.keys_where((_, site) => site.clients().is_empty())
+  dropped = deserted.min_by(name => @sites.at(name).turns_played())
+    else panic("the other clients are too few to be at every site")
+  @sites.remove(dropped)
+}
+
 // If the update finishes the site, its name is free again and so are its players.
 fn Hall.update_site<E>(edit self, name: Name, update: fn(edit Site) fails E) {
   edit site = @sites.at_to_edit(name)
   update(edit site)
   if not site.is_finished() { return }
 
-  for client in site.clients() { @clients.at_to_edit(client).site = none }
+  for client in site.clients() { @unseat(client) }
   @sites.remove(name)
 }

@@ -167,6 +167,48 @@ test "a player who hangs up is waited for only once" with scenarios {
   })
 }
 
+// ## Coming back
+
+// Starts a game for ann and bob, and returns the line that brings ann back.
+fn begin_with_key() -> Text {
+  gather(["ann", "bob"])
+  rejoin = field(send("ann", "start"), "come back with: ")
+  expect not receive("bob").contains(rejoin)
+  rejoin
+}
+
+test "a key brings back a player's seat and samples, even if everyone was cut off" with scenarios {
+  with_server(() => {
+    rejoin = begin_with_key()
+    samples = field(send("ann", "look"), "(Your samples): ")
+    close("ann")
+    close("bob")
+    wait(30s)
+    expect field(send("phone", rejoin), "(Your samples): ") == samples
+    expect dig_anything("phone").starts_with("* ann digs ")
+  })
+}
+
+test "a seat has one connection, however many use its key at once" with scenarios {
+  with_server(() => {
+    rejoin = begin_with_key()
+    _ = simulate(only: [], () => tasks.map(["phone", "laptop"], name => send(name, rejoin)))
+    expect receive("ann") == "Your seat has moved to another connection.\n"
+    screens = ["ann", "phone", "laptop"].map(name => send(name, "look"))
+    expect screens.count(screen => screen.ends_with("No: join a site first.\n")) == 2
+  })
+}
+
+test "a wrong key gets no seat and no second try" with scenarios {
+  with_server(() => {
+    rejoin = begin_with_key()
+    reply = write_bytes("eve", "rejoin quarry {"0".repeat(32)}\n{rejoin}\n", 1s)
+    expect reply.bytes().ends_with("Goodbye: no game in progress has that site and key.\n")
+    expect reply.is_closed()
+    expect receive("ann") == ""
+  })
+}
+
 // ## Connections
 
 test "a typo keeps the connection, and an endless line ends it" with scenarios {

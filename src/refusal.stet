@@ -9,6 +9,7 @@ pub table Refusal | message: Str {
   already_seated  | "you're already at a site"
   name_taken      | "someone at that site has that name"
   site_full       | "that site already has four players"
+  wrong_key       | "no game in progress has that site and key"
   too_few_players | "a game needs at least two players"
   already_started | "that game has already started"
   not_started     | "the game hasn't started"

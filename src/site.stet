@@ -1,5 +1,7 @@
 // A site is where one crew gathers and plays one game. It decides who is told what.
+import codec
 import random
+import sha256
 import ./bank { Seat, max_players }
 import ./command { Name }
 import ./foreman
@@ -17,7 +19,12 @@ pub data Settings { seed: Int?, turn_time: Duration }
 // The game waits one turn's time for a player who is away, and not at all for one who is gone.
 type Presence = here(ClientId) | away | gone
 
-data Player { name: Name, presence: Presence }
+// Whoever has a player's key can take their seat.
+data Player { name: Name, key: Text, presence: Presence }
+
+fn Player.client(self) -> ClientId? {
+  if @presence is :here(client) { client } else { none }
+}
 
 // A player's seat is their place in `players`, which doesn't change once there's a game.
 pub type Site {
@@ -31,12 +38,12 @@ pub type Site {
 pub fn Site.new(name: Name, settings: Settings) -> Site { Site { name, settings } }
 
 pub fn Site.is_finished(self) -> Bool {
-  @clients().is_empty() or (@game is some(game) and game.is_over())
+  @players.all(player => player.presence is :gone) or (@game is some(game) and game.is_over())
 }
 
-pub fn Site.clients(self) -> List<ClientId> {
-  @players.filter_map(player => if player.presence is :here(client) { client } else { none })
-}
+pub fn Site.clients(self) -> List<ClientId> { @players.filter_map(player => player.client()) }
+
+pub fn Site.turns_played(self) -> Int { @game?.turns_played else 0 }
 
 fn Site.names(self) -> List<Text> { @players.map(player => "{player.name}") }
 
@@ -54,8 +61,24 @@ pub fn Site.join(edit self, edit mail: Mail, client: ClientId, name: Name) {
   if @players.size == max_players { fail Refusal.site_full }
   if @players.any(player => player.name == name) { fail Refusal.name_taken }
 
-  @players.push(Player { name, presence: :here(client) })
+  @players.push(Player { name, key: codec.hex(Random.bytes(16)), presence: :here(client) })
   @announce(edit mail, "* {name} joins {@name}. The crew is {@names().join(", ")}.")
+}
+
+// Returns the client that had the seat until now, if any. A player often knows that their old
+// connection is dead before the server does.
+pub fn Site.rejoin(edit self, edit mail: Mail, client: ClientId, key: Str) -> ClientId? {
+  seat = @players.find_where(player => sha256.constant_time_eq(player.key, key))
+    else fail Refusal.wrong_key
+  displaced = @players[seat].client()
+  if displaced is some(other) {
+    mail.tell(other, "Your seat has moved to another connection.")
+  }
+
+  @players[seat].presence = :here(client)
+  @announce(edit mail, "* {@players[seat].name} is back.")
+  @look(edit mail, client)
+  displaced
 }
 
 pub fn Site.disconnect(edit self, edit mail: Mail, client: ClientId) {
@@ -90,6 +113,11 @@ pub fn Site.start(edit self, edit mail: Mail) {
   terrain = geology.new_terrain(edit rng)
   @game = Game(terrain, geology.drill(edit rng, terrain, @players.size))
   @announce(edit mail, "* The shift begins. The order is {@names().join(", ")}.")
+  for client in @clients() {
+    key = @players[@seat_of(client)].key
+    mail.tell(client, "If you're cut off, come back with: rejoin {@name} {key}")
+  }
+
   @begin_turn(edit mail)
 }
 

@@ -9,6 +9,7 @@ import ./mail { ClientId }
 const max_line_size = 1024
 
 pub const options: listener.Options = listener.Options {
+  max_connections: hall.max_clients,
   idle_timeout: 1h,  // It can take a while to gather a crew, or for a turn to come around.
   read_timeout: 2m,
   shutdown_timeout: 4s,
@@ -45,7 +46,11 @@ pub fn handle_connection(edit connection: listener.Connection) {
     ) else continue
     if line.trim().is_empty() { continue }
 
-    obey(client, line) catch refusal { tell(client, "No: {refusal.message}.") }
+    obey(client, line) catch refusal {
+      // People make typos, so only a wrong key ends the connection.
+      if refusal is :wrong_key { return connection.send("Goodbye: {refusal.message}.\n") }
+      tell(client, "No: {refusal.message}.")
+    }
   }
 }
 

@@ -1,0 +1,44 @@
+with Shared = new(Settings { seed: 1, turn_time: 2m })
+
+fn run(client: ClientId, command: Command) {
+  change((hall, mail) => hall.run(edit mail, client, command))
+}
+
+fn start_game(site: Name) -> List<ClientId> {
+  (ann, bob) = (connect(), connect())
+  run(ann, :join(site, "ann"))
+  run(bob, :join(site, "bob"))
+  run(ann, :start)
+  [ann, bob]
+}
+
+fn hang_up(clients: [ClientId]) {
+  for client in clients { change((hall, mail) => hall.disconnect(edit mail, client)) }
+}
+
+fn open_sites() -> List<Name> { shared_state.read(Shared, hall => hall.sites.keys()) }
+
+test "a deserted game is cleared away once each player has missed a turn" {
+  hang_up(start_game("quarry"))
+  _ = tasks.within(3m, keep_time)
+  expect open_sites() == ["quarry"]
+  _ = tasks.within(2m, keep_time)
+  expect open_sites().is_empty()
+  expect shared_state.read(Shared, hall => hall.clients.is_empty())
+}
+
+test "abandoned games can't fill the hall, or push out one that's being played" {
+  _ = start_game("quarry")
+  for number in 0..max_clients + 5 { hang_up(start_game("site{number}")) }
+  expect open_sites().size == max_clients
+  expect open_sites().has("quarry")
+}
+
+test "a client that stops reading is cut off, and the others aren't" {
+  clients = start_game("quarry")
+  for _ in 0..200 { run(clients[0], :look) }
+  outbox = take_outbox(clients[0])
+  expect outbox.is_last and outbox.text.ends_with("too far behind.\n")
+  expect outbox.text.size < max_outbox_size + 100
+  expect not take_outbox(clients[1]).is_last
+}
