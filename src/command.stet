@@ -16,6 +16,8 @@ pub type Command =
   | play(Move)
   | look
   | leave
+  | help
+  | quit
 
 // Upper and lower case are the same everywhere, even in names.
 pub fn parse(line: [u8]) -> Command {
@@ -32,6 +34,11 @@ pub fn parse(line: [u8]) -> Command {
     ["offer", coins, _, ..] => :play(:offer(parse_coins(coins), parse_blocks(words[2..])))
     ["look"] => :look
     ["leave"] => :leave
+    ["help"] => :help
+    ["quit"] => :quit
+    ["join", ..] => fail Refusal.join_usage
+    ["dig", ..] => fail Refusal.dig_usage
+    ["offer", ..] => fail Refusal.offer_usage
     else => fail Refusal.unknown_command
   }
 }

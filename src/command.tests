@@ -17,11 +17,11 @@ test "an offer names a positive number of coins, and at least one block" {
   expect parse("offer 3 a1 A1") == :play(:offer(3, [a1]))
   expect parse("offer {each("0", "-3", "1.5", "a1", "99999999999999999999")} a1") fails :bad_coins
   expect parse("offer 3 z9") fails :bad_block
-  expect parse("offer 3") fails :unknown_command
+  expect parse("offer 3") fails :offer_usage
 }
 
 test "a bite names one block or two" {
   expect parse("dig a1") is :play(:dig(Bite { second: none, .. }))
   expect parse("dig a1 b1") is :play(:dig(Bite { second: some(_), .. }))
-  expect parse(each("dig", "dig a1 b1 c1")) fails :unknown_command
+  expect parse(each("dig", "dig a1 b1 c1")) fails :dig_usage
 }

@@ -3,6 +3,7 @@
 import shared_state { SharedState, Table, Tx, Visitor }
 import tasks
 import ./command { Command, Name }
+import ./help
 import ./mail { ClientId, Letter, Mail }
 import ./refusal { Refusal }
 import ./site { Settings, Site }
@@ -63,8 +64,9 @@ fn Hall.deliver(edit self, edit tx: Tx, letter: Letter) {
   edit client = @clients.get_to_edit(letter.client) else return  // It left in this very change.
   edit outbox = client.outbox
   if outbox.is_last { return }
-  outbox.is_last = outbox.text.size + letter.text.size > max_outbox_size
-  outbox.text.add(if outbox.is_last { "Goodbye: you fell too far behind.\n" } else { letter.text })
+  is_full = outbox.text.size + letter.text.size > max_outbox_size
+  outbox.is_last = is_full or letter.is_last
+  outbox.text.add(if is_full { "Goodbye: you fell too far behind.\n" } else { letter.text })
   tx.wake_all(doorbell(letter.client))
 }
 
@@ -102,11 +104,18 @@ pub fn Hall.run(edit self, edit mail: Mail, client: ClientId, command: Command) 
     :start => @update_site(@site_of(client), site => site.start(edit mail))
     :play(move) => @update_site(@site_of(client), site => site.play(edit mail, client, move))
     :look => @sites.at(@site_of(client)).look(edit mail, client)
-    :leave => {
-      @update_site(@site_of(client), site => site.leave(edit mail, client))
-      @unseat(client)
+    :leave => @leave(edit mail, client)
+    :help => mail.tell(client, help.rules())
+    :quit => {
+      if @clients.at(client).site is not none { @leave(edit mail, client) }
+      mail.dismiss(client, "Goodbye.")
     }
   }
+}
+
+fn Hall.leave(edit self, edit mail: Mail, client: ClientId) {
+  @update_site(@site_of(client), site => site.leave(edit mail, client))
+  @unseat(client)
 }
 
 fn Hall.seat(edit self, client: ClientId, site: Name) {

@@ -211,6 +211,21 @@ test "a wrong key gets no seat and no second try" with scenarios {
 
 // ## Connections
 
+test "help is there before joining" with scenarios {
+  with_server(() => {
+    expect send("ann", "help").contains("Cu copper +8   Ag silver +14   Au gold +24")
+  })
+}
+
+test "quitting gives up the seat and closes the connection" with scenarios {
+  with_server(() => {
+    begin(["ann", "bob"])
+    reply = write_bytes("ann", "quit\n", 1s)
+    expect reply.bytes() == "* ann leaves.\nGoodbye.\n" and reply.is_closed()
+    expect receive("bob").contains("Your move")
+  })
+}
+
 test "a typo keeps the connection, and an endless line ends it" with scenarios {
   with_server(() => {
     gather(["ann"])

@@ -1,7 +1,10 @@
 // Why a command was refused, in the words that the player is sent.
 
 pub table Refusal | message: Str {
-  unknown_command | "that isn't a command"
+  unknown_command | "that isn't a command. Type help for a list"
+  join_usage      | "name a site and yourself, as in: join quarry ann"
+  dig_usage       | "name one block or two, as in: dig f6 g5"
+  offer_usage     | "give the coins and then the blocks, as in: offer 4 f6 g6"
   bad_name        | "a name is 1 to 16 letters and digits"
   bad_block       | "a block is a column and a level, from a1 to m8"
   bad_coins       | "a bounty is a whole number of coins, at least 1"

@@ -7,6 +7,7 @@ import ./command { Name }
 import ./foreman
 import ./game { Game, Move, shift_length }
 import ./geology
+import ./help
 import ./mail { ClientId, Mail }
 import ./refusal { Refusal }
 import ./report
@@ -113,6 +114,7 @@ pub fn Site.start(edit self, edit mail: Mail) {
   terrain = geology.new_terrain(edit rng)
   @game = Game(terrain, geology.drill(edit rng, terrain, @players.size))
   @announce(edit mail, "* The shift begins. The order is {@names().join(", ")}.")
+  @announce(edit mail, help.legend())
   for client in @clients() {
     key = @players[@seat_of(client)].key
     mail.tell(client, "If you're cut off, come back with: rejoin {@name} {key}")

@@ -4,6 +4,7 @@ import tasks
 import server/listener
 import ./command
 import ./hall
+import ./help
 import ./mail { ClientId }
 
 const max_line_size = 1024
@@ -18,8 +19,6 @@ pub const options: listener.Options = listener.Options {
   limits: tasks.Limits { cpu: :per_slice(10s), memory: 4 << 20 },
 }
 
-const welcome = "WHO DIGS THE DIRT. Type `join SITE NAME` to play."
-
 // However the connection ends, even in a panic, its Guest is dropped, and that runs the cleanup.
 unique type Guest { client: ClientId } cleanup disconnect(client)
 
@@ -32,7 +31,7 @@ fn tell(client: ClientId, text: Str) { hall.change((_, mail) => mail.tell(client
 pub fn handle_connection(edit connection: listener.Connection) {
   guest = Guest { client: hall.connect() }
   client = guest.client
-  tell(client, welcome)
+  tell(client, help.welcome)
   loop {
     outbox = hall.take_outbox(client)
     connection.send(outbox.text)

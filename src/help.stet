@@ -1,0 +1,52 @@
+// What the server says about itself.
+import ./bank { stake }
+import ./block { Material }
+import ./game { shift_length }
+import ./screen
+
+pub const welcome = """
+  WHO DIGS THE DIRT
+  Agree on a site name with one to three friends, and each type: join SITE NAME
+  Then one of you types: start
+  For the rules, type: help
+  """
+
+pub fn rules() -> Text {
+  """
+    You share one wheel and one hill. Ore pays, and dirt costs money to haul away.
+    Everyone starts with {stake} coins, and the richest after {shift_length} turns wins.
+
+    A block holds up the one above it and the one on each side of that, and can't
+    be dug until all three are gone. Then it's a ledge. The wheel reaches the ledge
+    under it, and the nearest two on each side.
+
+    On your turn, do one of these:
+      dig f6           Take a ledge that's in reach.
+      dig f6 g5        Take it and then a block that touches it, if that's now free.
+      offer 4 f6 g6    Set aside 4 coins for whoever takes the last of those blocks.
+                       They come back if that's you, or nobody. Next turn, you dig.
+
+    Other commands: join SITE NAME, start, look, leave, rejoin SITE KEY, help, quit
+
+    {legend()}
+    """
+}
+
+pub fn legend() -> Text {
+  """
+    Dirt: {price_list(Material.all.filter(material => not material.is_ore()))}
+    Ore:  {price_list(Material.all.filter(material => material.is_ore()))}
+    Shaded ground may hide ore. Only you can see what's in (round brackets).
+    <@@> is the wheel, which reaches what's in [square ones]. A * marks a bounty.
+    """
+}
+
+fn price_list(materials: [Material]) -> Text {
+  prices = materials.map(material => {
+    "{screen.texture(material).trim()} {material.name} {screen.signed(material.value)}"
+  })
+
+  prices.join("   ")
+}
+
+expect rules().lines().all(line => line.size <= 80)
