@@ -51,6 +51,18 @@ pub fn Game.play(edit self, seat: Seat, move: Move) {
   claim if succeeds { @turns_played == old @turns_played + 1 } else { self == old self }
   claim @hill.terrain == old @hill.terrain and @holes == old @holes
 
+  // The player whose turn it is can always take a ledge that's in reach.
+  claim if seat == old @to_move() and not old @is_over() and move is :dig(bite) {
+    if bite.second is none and ledges_in_reach(old @hill.floor, old @wheel).has(bite.first) {
+      succeeds
+    }
+  }
+
+  // What's dug is booked to its digger alone.
+  claim every other in 0..max_players {
+    other == seat or @bank.mined[other] == old @bank.mined[other]
+  }
+
   // Whoever clears another player's bounty is paid for it, and nobody else is.
   claim every number, bounty in old @bank.bounties {
     if bounty.status is :open {

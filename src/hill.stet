@@ -40,6 +40,9 @@ pub spec fn is_safe_pit(terrain: Terrain, floor: Profile) -> Bool {
 
 // The net value of a column's blocks, from its surface down to `floor`.
 pub fn column_value(terrain: Terrain, column: Column, floor: Height) -> Int {
+  claim result
+    == range_list(floor, terrain.surface[column]).sum(row => terrain.ground[column][row].value)
+
   top = terrain.surface[column]
   if floor >= top { return 0 }
   terrain.ground[column][floor..top].sum(material => material.value)
@@ -95,6 +98,7 @@ pub fn Hill.dig(edit self, block: Block) -> Material {
     }
   }
 
+  claim if succeeds { result == @terrain.material(block) }
   claim if succeeds {
     pit_value(@terrain, @floor) == pit_value(@terrain, old @floor) + result.value
   }
