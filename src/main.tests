@@ -235,6 +235,18 @@ test "a typo keeps the connection, and an endless line ends it" with scenarios {
   })
 }
 
+test "a flood of commands is slowed, and doesn't hold up a shutdown" with scenarios {
+  with_server(() => {
+    gather(["ann"])
+    _ = send("eve", "join quarry eve\nleave\n".repeat(2000))
+    expect 50 <= receive("ann").lines().size <= 65
+    since = checkpoint()
+    send_sigterm()
+    expect since.exit_codes() == [0]
+    expect checkpoint().at - since.at < 1000
+  })
+}
+
 test "a web page can't post commands to the port" with scenarios {
   with_server(() => {
     gather(["ann"])

@@ -1,5 +1,6 @@
 // Handles one connection: it passes each line to the hall, and sends what's in the client's outbox.
 import net
+import rate_limit { Bucket, BucketLimit }
 import tasks
 import server/listener
 import ./command
@@ -8,6 +9,9 @@ import ./help
 import ./mail { ClientId }
 
 const max_line_size = 1024
+
+// Faster than anyone types, but too slow to fill another player's outbox by joining and leaving.
+const pace = BucketLimit { n: 5, per: 1s, burst: 50 }
 
 pub const options: listener.Options = listener.Options {
   max_connections: hall.max_clients,
@@ -32,6 +36,7 @@ pub fn handle_connection(edit connection: listener.Connection) {
   guest = Guest { client: hall.connect() }
   client = guest.client
   tell(client, help.welcome)
+  var allowance = Bucket.full(pace, Clock.monotonic())
   loop {
     outbox = hall.take_outbox(client)
     connection.send(outbox.text)
@@ -44,6 +49,12 @@ pub fn handle_connection(edit connection: listener.Connection) {
       () => hall.has_mail(client),
     ) else continue
     if line.trim().is_empty() { continue }
+
+    while allowance.try_take(pace, Clock.monotonic()) is :wait(delay) {
+      if listener.is_draining() { fail listener.EndReason.draining }
+      connection.flush()
+      if tasks.sleep(delay) is not :woke { fail listener.EndReason.aborted }
+    }
 
     obey(client, line) catch refusal {
       // People make typos, so only a wrong key ends the connection.
