@@ -13,7 +13,7 @@ type TurnSeconds = Int where 1 <= it <= 600
 
 data Options is cli.Cli {
   listen: net.Address,              // where players connect
-  turn_seconds: TurnSeconds = 120,  // how long a player has to move, up to 600
+  turn_seconds: TurnSeconds = 120,  // how long a player has to move
   seed: Int?,                       // deals the same hill in every game, for practice
 }
 
