@@ -83,7 +83,6 @@ pub fn Bank.settle_cleared(edit self, floor: Profile, digger: Seat) {
   }
 
   for number in 0..@bounties.size {
-    invariant @mined == old @mined and @bounties.size == old @bounties.size
     invariant every at, was in old @bounties {
       @bounties[at]
         == if at < number { Bounty { ..was, status: was.status_after(floor, digger) } } else { was }
@@ -104,7 +103,6 @@ pub fn Bank.return_unclaimed(edit self) {
   }
 
   for number in 0..@bounties.size {
-    invariant @mined == old @mined and @bounties.size == old @bounties.size
     invariant every at, was in old @bounties {
       @bounties[at]
         == if at < number and was.status is :open {

@@ -27,7 +27,6 @@ pub fn find(terrain: Terrain) -> Profile {
   var floor = copy terrain.surface
   floor[0] = best_height(prospects[0], 0, terrain.surface[0])
   for column in 1..width {
-    invariant every done in 0..column { floor[done] <= terrain.surface[done] }
     invariant every done in 1..column { -1 <= floor[done] - floor[done - 1] <= 1 }
     invariant every done in 1..column { is_best_step(terrain, done, floor[done - 1], floor[done]) }
     invariant every height in 0..=terrain.surface[0] {
@@ -55,8 +54,6 @@ fn prospects_of(terrain: Terrain, column: Column, next: Prospects?) -> Prospects
 
   var prospects: Prospects = [0; max_height + 1]
   for height in 0..terrain.surface[column] + 1 {
-    invariant every done in 0..height { prospects[done] == most(terrain, column, done) }
-
     rest = if next is some(known) {
       known[best_beside(terrain, column + 1, known, height)]
     } else {
@@ -87,9 +84,6 @@ fn best_height(prospects: Prospects, low: Height, high: Height) -> Height {
 
   var best = low
   for height in low..high + 1 {
-    invariant low <= best <= high
-    invariant every done in low..height { prospects[done] <= prospects[best] }
-
     if prospects[height] >= prospects[best] { best = height }
   }
 

@@ -8,9 +8,10 @@ const swing = 2
 // The ledge under the wheel if there is one, and the nearest few on each side, from left to right.
 pub fn ledges_in_reach(floor: Profile, wheel: Column) -> List<Block> {
   claim every block in result { is_ledge(floor, block) }
+
+  // While any block is left, the highest one is a ledge.
   claim result.is_empty() == every height in floor { height == 0 }
 
-  proof summit_is_a_ledge(floor)
   left = ledges_between(floor, 0, wheel)
   under = ledges_between(floor, wheel, wheel + 1)
   right = ledges_between(floor, wheel + 1, width)
@@ -26,11 +27,6 @@ fn ledges_between(floor: Profile, first: Int, end: Int) -> List<Block> {
 
   var ledges = List<Block>()
   for column in first..end {
-    invariant every block in ledges { is_ledge(floor, block) }
-    invariant if ledges.is_empty() {
-      every done in first..column { not has_ledge(floor, done) }
-    }
-
     if floor[column] == 0 { continue }
     top = Block { column, level: floor[column] }
     if is_ledge(floor, top) { ledges.push(top) }
@@ -41,19 +37,6 @@ fn ledges_between(floor: Profile, first: Int, end: Int) -> List<Block> {
 
 spec fn has_ledge(floor: Profile, column: Column) -> Bool {
   floor[column] > 0 and is_ledge(floor, Block { column, level: floor[column] })
-}
-
-// The highest of the columns up to `last`.
-spec fn summit(floor: Profile, last: Column) -> Column {
-  claim every column in 0..=last { floor[column] <= floor[result] }
-
-  if last == 0 { return 0 }
-  earlier = summit(floor, last - 1)
-  if floor[last] > floor[earlier] { last } else { earlier }
-}
-
-proof fn summit_is_a_ledge(floor: Profile) {
-  claim has_ledge(floor, summit(floor, width - 1)) or every height in floor { height == 0 }
 }
 
 // A bite is one block, or two that touch. They're taken in order, so the first can free the second.

@@ -55,7 +55,7 @@ proof fn safe_pit_is_bounded(terrain: Terrain, floor: Profile) {
   if is_safe_pit(terrain, floor) {
     prove every column in 1..width { -1 <= floor[column] - floor[column - 1] <= 1 } by {
       leaves_no_cliff(terrain, floor, column, column - 1)
-      leaves_no_cliff(terrain, floor, column - 1, column)
+      leaves_no_cliff(terrain, floor, column - 1, column)  // A cliff could face either way.
     }
 
     gentle_floor_is_bounded(terrain, floor, 0)
