@@ -19,3 +19,24 @@ SPEC.md is a short brief. These are the readings that the program takes.
 5. Nobody sees buried ground during a game, except in their own drill samples.
 6. Only the player whose turn it is can move, and a refused move changes nothing.
 7. Nobody can hold up a game by stalling or walking away.
+
+## Other rules that a player would notice
+- Turns go in the order of joining. Anyone who knows a site's name can join it until it starts.
+- A site's or a player's name is 1 to 16 letters and digits. Case never matters.
+- There's no passing. Haulage can put a player in debt, but a bounty can't.
+- A bounty may name any blocks that are still there, in reach or not, and several may name the same
+  block. It can't be withdrawn.
+- Nothing lies beyond the first and last columns, so a block there holds up only two.
+- No ore is on the surface at the start. No two players drill the same column, and each strikes some ore.
+- Players who tie for the most cash share the win. The best pit digs nothing that gains nothing.
+- The foreman takes the most valuable single block in reach, on the absent player's account.
+- A player who is cut off is waited for through one turn. After that, or after `leave`, the foreman
+  moves for them at once until they rejoin. Before the start, being cut off gives up the seat.
+- A site closes when its game ends or nobody is left to wait for. Its keys then stop working, so a
+  player who is away at the end doesn't see the results.
+- Rejoining takes the seat from any connection that still has it. Keys travel in plain text.
+- A connection is closed for a wrong key, a line over 1,024 bytes, an hour's silence, two minutes'
+  silence in the middle of a line, or 64 KB of output that it hasn't taken. A typo doesn't close it.
+- After a burst of 50 commands, a connection is slowed to five a second.
+- The server holds 2,000 connections and 2,000 sites. A new site past that replaces the deserted game
+  with the fewest turns played.

@@ -1,5 +1,84 @@
 # Who Digs the Dirt
 
-A drafting game for two to four players, served over TCP. SPEC.md has the brief.
+A drafting game for two to four players, served over TCP. You share one digging wheel and one hill.
+Ore pays and dirt costs, and whoever clears the dirt may be handing the ore to the next player.
 
-    stet run -- --listen 127.0.0.1:7000
+    stet build
+    tmp/main --listen 127.0.0.1:7000
+
+Each player connects with a line client, such as `nc 127.0.0.1 7000`, and types `join quarry ann`
+with the same site name and a name of their own. Then any of them types `start`. Many sites can
+play at once.
+
+`--turn-seconds N` sets the turn clock, from 1 to 600 (120 by default). `--seed N` deals the same
+hill in every game, for practice.
+
+## How to play
+Everyone starts with 20 coins, and the richest after 36 turns wins. This is ann's screen with
+`--seed 7` and a crew of ann, bob and cy, after she has typed `offer 4 h8 h7`:
+
+    Turn 2 of 36, 120s left
+                                     <@@>
+    8                                     [-1]*
+    7             -1   -1  [-1] [-1]  -1  ....* -1
+    6        -1  .... .... .... .... .... :::: (Cu)  -1
+    5   -1  .... :::: :::: :::: :::: :::: :::: (Cu) ....  -1  [-1]  -1
+    4  (-1) :::: :::: :::: :::: :::: :::: #### (-2) :::: (Cu) .... ....
+    3  (-2) :::: #### #### #### #### #### #### (-3) :::: (-2) :::: ::::
+    2  (-2) #### #### #### #### #### #### #### (Au) #### (-2) :::: ::::
+    1  (-3) #### #### #### #### #### #### #### (-3) #### (-3) #### ####
+        a    b    c    d    e    f    g    h    i    j    k    l    m
+    [In reach]: e7 f7 h8 l5   (Your samples): a i k
+    Cash: ann 16, bob 20, cy 20
+    Open: ann's bounty of 4 on h8 h7
+    Waiting for bob.
+
+- **Values.** Soil `....` is -1, clay `::::` -2 and rock `####` -3. Any shaded block may turn out to
+  be copper `Cu` (+8), silver `Ag` (+14) or gold `Au` (+24).
+- **Samples.** Everyone sees the top block of each column. Only you see the three columns that you
+  drilled, in `( )`.
+- **The slope rule.** A block holds up the one above it and the one on each side of that. Once all
+  three are gone it's a *ledge*, and can be taken.
+- **The wheel** `<@@>` reaches the ledge under it and the nearest two on each side, shown in `[ ]`.
+  It stays where it last dug.
+
+| Type | To |
+|-|-|
+| `dig h8` | take a ledge that's in reach |
+| `dig h8 h7` | take it, and then a block that touches it by a side or a corner and is a ledge by then |
+| `offer 4 h8 h7` | spend your turn setting aside 4 coins for whoever takes the last of those blocks (`*`). They come back if that's you, or nobody. On your next turn you have to dig |
+| `look`, `help` | see the board or the rules again |
+| `leave`, `quit` | give up your seat, and with `quit` hang up too |
+| `rejoin SITE KEY` | get your seat back, with the key that you were given at the start |
+
+If bob types `dig l5` and cy takes the bounty with `dig h8 h7`, ann has `dig i7 i6`, and the copper
+that only she knew of. At the end the server lays the hill open, and shows the pit that you dug and
+the most profitable one that you could have dug together.
+
+If your time runs out or you leave, a foreman digs for you.
+
+## What's proved
+For every hill and every sequence of moves:
+- **Safe slopes.** A block is taken only once all the blocks that it holds up are gone
+  (src/hill.stet).
+- **Bounties.** A bounty comes out of cash that its sponsor has. It's paid exactly when another
+  player takes its last block, to that player, and never again. None is still open after the last
+  turn. Each player's cash is their stake, plus what they dug, plus the bounties that they won, less
+  those that they offered and didn't get back (src/bank.stet, src/game.stet).
+- **The best pit** obeys the same slope rule, and no pit that obeys it has a greater net value
+  (src/best_pit.stet).
+- **Turns.** Only the player whose turn it is can move, and a refused move changes nothing. While a
+  block is left, some ledge is in reach, and that player may take it (src/game.stet, src/wheel.stet).
+- **Samples.** The map that a player's board is drawn from has a buried block only if they drilled
+  its column, and every block that it has is true (src/view.stet).
+
+The rest is only tested: reading commands, drawing boards and results, sending each to the right
+player, the order of turns, how far the wheel reaches, the shape of a bite, that fair offers and
+two-block bites are accepted, making hills, the clock, the foreman and rejoining. It isn't proved
+that nothing panics, but a panic undoes its command and ends only that connection.
+
+## Where the rest is
+In src/, talk.stet serves one connection, command.stet parses its lines, and hall.stet has what the
+connections share. site.stet runs one crew's game, geology.stet makes its hill, and screen.stet and
+report.stet draw it. main.tests plays against the whole server on a simulated network, and
+test/run.stet on a real one.
