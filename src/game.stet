@@ -34,6 +34,14 @@ pub type Game {
       any block in bounty.blocks { stands(@hill.floor, block) }
     }
   }
+
+  // Nor is one taken back while there's still a chance to earn it.
+  claim every bounty in @bank.bounties {
+    if bounty.status is :returned and @turns_played < shift_length {
+      every block in bounty.blocks { not stands(@hill.floor, block) }
+    }
+  }
+
   claim every method { honors(old @bank.bounties, @bank.bounties) }
 
 pub fn Game.new(terrain: Terrain, holes: Holes) -> Game {
