@@ -1,9 +1,11 @@
 // The rules of play. Nothing here knows of names, connections or clocks.
+part rulebook
+
 import ./bank { Bank, Bounty, Coins, Seat, honors, max_players }
-import ./block { Block, Column, width }
+import ./block { Block, Column, holds_up, width }
 import ./hill { Hill, Terrain, pit_value, stands }
 import ./refusal { Refusal }
-import ./wheel { Bite, ledges_in_reach }
+import ./wheel { Bite, is_in_reach, ledges_in_reach }
 
 pub const shift_length = 36  // In turns. Two, three or four players get equal shares of them.
 
@@ -45,17 +47,27 @@ pub type Game {
   claim every method { honors(old @bank.bounties, @bank.bounties) }
 
 pub fn Game.new(terrain: Terrain, holes: Holes) -> Game {
+  claim result.hill.terrain == terrain and result.hill.floor == terrain.surface
+  claim result.holes == holes and result.turns_played == 0 and result.bank.bounties.is_empty()
+  claim every seat: Seat { result.bank.cash[seat] == 20 and not result.must_dig[seat] }
+
   Game { hill: Hill(terrain), holes, bank: Bank() }
 }
 
-pub fn Game.to_move(self) -> Seat { @turns_played % @holes.size }
+pub fn Game.to_move(self) -> Seat {
+  claim @is_turn_of(result)
+
+  @turns_played % @holes.size
+}
 
 pub fn Game.is_over(self) -> Bool {
+  claim result == not @has_turns_left()
+
   @turns_played >= shift_length or @hill.floor.all(height => height == 0)
 }
 
 pub fn Game.play(edit self, seat: Seat, move: Move) {
-  claim if succeeds { seat == old @to_move() and not old @is_over() }
+  claim succeeds == (old self).allows(seat, move)
   claim if succeeds { @turns_played == old @turns_played + 1 } else { self == old self }
   claim @hill.terrain == old @hill.terrain and @holes == old @holes
 
@@ -96,7 +108,7 @@ pub fn Game.play(edit self, seat: Seat, move: Move) {
   claim if move is :dig(_) { @bank.bounties.size == old @bank.bounties.size }
 
   // No money is still set aside after the last turn.
-  claim if succeeds and @is_over() {
+  claim if succeeds and not @has_turns_left() {
     every bounty in @bank.bounties { bounty.status is not :open }
   }
 

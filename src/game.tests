@@ -40,6 +40,14 @@ test "the wheel swings two ledges each way from its last block, however far apar
   expect game.reach() == "a1 c2 f2"
 }
 
+test "a bite's second block may touch by a corner, and be out of reach" {
+  var game = game_on(["....", "....."])
+  game.play(0, dig("d2", "e1"))
+  expect game.reach() == "b2 c2"
+  game.play(1, dig("b2", "a2"))
+  expect game.hill.floor[..5] == [1, 1, 2, 1, 0]
+}
+
 test "a refused move changes nothing, even if its first block was fine" {
   var game = game_on(plain)
   expect game.play(1, dig("g2")) fails :not_your_turn

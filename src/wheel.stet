@@ -5,9 +5,20 @@ import ./hill { Profile, is_ledge }
 // The swing is counted in ledges and not in columns, so that there's always something to dig.
 const swing = 2
 
+// The wheel reaches a ledge if at most one other lies between them.
+pub spec fn is_in_reach(floor: Profile, wheel: Column, block: Block) -> Bool {
+  is_ledge(floor, block)
+    and ledge_count(floor, min(wheel, block.column) + 1, max(wheel, block.column)) <= 1
+}
+
+spec fn ledge_count(floor: Profile, first: Int, end: Int) -> Int {
+  range_list(first, end).count(column => 0 <= column < width and has_ledge(floor, column))
+}
+
 // The ledge under the wheel if there is one, and the nearest few on each side, from left to right.
 pub fn ledges_in_reach(floor: Profile, wheel: Column) -> List<Block> {
   claim every block in result { is_ledge(floor, block) }
+  claim every block: Block { result.has(block) == is_in_reach(floor, wheel, block) }
 
   // While any block is left, the highest one is a ledge.
   claim result.is_empty() == every height in floor { height == 0 }
@@ -23,6 +34,19 @@ fn ledges_between(floor: Profile, first: Int, end: Int) -> List<Block> {
   claim every block in result { is_ledge(floor, block) }
   claim if result.is_empty() {
     every column in first..end { not has_ledge(floor, column) }
+  }
+
+  // It has each ledge once, from left to right.
+  claim result.size == ledge_count(floor, first, end)
+  claim every at, block in result {
+    first <= block.column < end and ledge_count(floor, first, block.column) == at
+  }
+
+  claim every column in first..end {
+    if has_ledge(floor, column) {
+      ledge_count(floor, first, column) < result.size
+        and result[ledge_count(floor, first, column)].column == column
+    }
   }
 
   var ledges = List<Block>()
