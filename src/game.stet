@@ -78,7 +78,33 @@ pub fn Game.play(edit self, seat: Seat, move: Move) {
     }
   }
 
+  // A dig takes just the blocks that were named, and leaves the wheel at the last of them.
+  claim if succeeds and move is :dig(bite) {
+    every block: Block {
+      stands(@hill.floor, block)
+        == (stands(old @hill.floor, block) and block != bite.first and block != bite.second)
+    }
+  }
+
+  claim if succeeds and move is :dig(bite) { @wheel == (bite.second else bite.first).column }
+
+  // An offer digs nothing, and doesn't move the wheel.
+  claim if move is :offer(_, _) {
+    @hill == old @hill and @wheel == old @wheel and @bank.mined == old @bank.mined
+  }
+
+  // A player has to dig exactly when their own last move was an offer.
+  claim if succeeds {
+    every player: Seat {
+      @must_dig[player] == if player == seat { move is :offer(_, _) } else { old @must_dig[player] }
+    }
+  }
+
   // What's dug is booked to its digger alone.
+  claim if succeeds and move is :dig(bite) {
+    @bank.mined[seat] == old @bank.mined[seat] + bite_value(@hill.terrain, bite)
+  }
+
   claim every other in 0..max_players {
     other == seat or @bank.mined[other] == old @bank.mined[other]
   }

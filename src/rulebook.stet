@@ -1,5 +1,5 @@
-// Which moves are legal, as README.md tells it to the players. The game is proved against this, so
-// it has its own numbers and calls nothing that decides a move.
+// The rules of a move, as README.md tells them to the players. The game is proved against these, so
+// they have their own numbers, and mustn't be merged with the code that they judge.
 part of game
 
 // A game lasts 36 turns, unless the hill runs out first.
@@ -40,4 +40,9 @@ spec fn Game.allows_offer(self, seat: Seat, coins: Coins, blocks: [Block]) -> Bo
     and coins <= @bank.cash[seat]
     and blocks.size > 0
     and every block in blocks { stands(@hill.floor, block) }
+}
+
+spec fn bite_value(terrain: Terrain, bite: Bite) -> Int {
+  terrain.material(bite.first).value
+    + if bite.second is some(second) { terrain.material(second).value } else { 0 }
 }
