@@ -121,6 +121,14 @@ pub fn Game.play(edit self, seat: Seat, move: Move) {
     }
   }
 
+  // A bounty stays open for just as long as it can be earned.
+  claim if succeeds {
+    every bounty in @bank.bounties {
+      (bounty.status is :open)
+        == (@has_turns_left() and any block in bounty.blocks { stands(@hill.floor, block) })
+    }
+  }
+
   // A bounty is posted as it was offered, out of cash that its sponsor had.
   claim if succeeds and move is :offer(coins, blocks) {
     coins <= old @bank.cash[seat]

@@ -5,6 +5,7 @@ import net
 import tasks
 import server/listener
 import ./hall { Shared }
+import ./privacy
 import ./site { Settings }
 import ./talk
 

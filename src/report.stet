@@ -1,6 +1,7 @@
 // What the whole crew is told: each move as it's made, and the results at the end.
-import ./bank { Seat, stake }
+import ./bank { Bank, Seat, stake }
 import ./best_pit
+import ./block { Block, Material }
 import ./game { Game, Move }
 import ./hill { Profile, Terrain, pit_value, stands }
 import ./screen { describe, signed }
@@ -8,23 +9,30 @@ import ./screen { describe, signed }
 // Tells of a move and the bounties that it settled. `names` has the players' names, by seat.
 pub fn of_move(before: Game, move: Move, after: Game, names: [Text]) -> Text {
   mover = names[before.to_move()]
-  var lines = List<Text>()
+  var lines: List<Text> = ["* {mover} {deed(move, before.hill.terrain)}."]
+  lines.append(settlements(before.bank, after.bank, names))
+  lines.join("\n")
+}
+
+fn deed(move: Move, terrain: Terrain) -> Text {
   match move {
     :dig(bite) => {
-      taken = bite.blocks().map(block => {
-        material = after.hill.terrain.material(block)
-        "{block.name()} ({material.name} {signed(material.value)})"
-      })
-
-      lines.push("* {mover} digs {taken.join(" and ")}.")
+      first = haul(bite.first, terrain.material(bite.first))
+      second = bite.second else return "digs {first}"
+      "digs {first} and {haul(second, terrain.material(second))}"
     }
-    :offer(coins, blocks) => {
-      lines.push("* {mover} offers {coins} for clearing {screen.block_names(blocks)}.")
-    }
+    :offer(coins, blocks) => "offers {coins} for clearing {screen.block_names(blocks)}"
   }
+}
 
-  for number, bounty in after.bank.bounties {
-    if before.bank.bounties.get(number) == bounty { continue }
+fn haul(block: Block, material: Material) -> Text {
+  "{block.name()} ({material.name} {signed(material.value)})"
+}
+
+fn settlements(before: Bank, after: Bank, names: [Text]) -> List<Text> {
+  var lines = List<Text>()
+  for number, bounty in after.bounties {
+    if before.bounties.get(number) == bounty { continue }
     match bounty.status {
       :open => {}
       :paid(payee) => lines.push("* {names[payee]} collects {describe(bounty, names)}.")
@@ -32,7 +40,7 @@ pub fn of_move(before: Game, move: Move, after: Game, names: [Text]) -> Text {
     }
   }
 
-  lines.join("\n")
+  lines
 }
 
 // Lays the whole hill open, and sets the crew's pit beside the best one.

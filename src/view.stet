@@ -28,6 +28,9 @@ pub fn View.new(game: Game, seat: Seat) -> View {
       == if is_hidden(game, seat, block) { none } else { game.hill.terrain.material(block) }
   }
 
+  claim result.surface == game.hill.terrain.surface and result.floor == game.hill.floor
+  claim result.holes == game.holes[seat] and result.wheel == game.wheel and result.bank == game.bank
+
   holes = game.holes[seat]
   var known: [[Material?; max_height]; width] = [[none; max_height]; width]
   for column in 0..width {
