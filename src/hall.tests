@@ -1,6 +1,6 @@
 with Shared = new(Settings { seed: 1, turn_time: 2m })
 
-fn run(client: ClientId, command: Command) {
+pub fn run(client: ClientId, command: Command) {
   change((hall, mail) => hall.run(edit mail, client, command))
 }
 
@@ -12,11 +12,19 @@ fn start_game(site: Name) -> List<ClientId> {
   [ann, bob]
 }
 
-fn hang_up(clients: [ClientId]) {
+pub fn hang_up(clients: [ClientId]) {
   for client in clients { change((hall, mail) => hall.disconnect(edit mail, client)) }
 }
 
 fn open_sites() -> List<Name> { shared_state.read(Shared, hall => hall.sites.keys()) }
+
+pub fn find_site(name: Name) -> Site? {
+  shared_state.read(Shared, hall => copy hall.sites.get(name))
+}
+
+pub fn change_site(name: Name, update: fn(edit Site, edit Mail)) {
+  change((hall, mail) => hall.update_site(name, site => update(edit site, edit mail)))
+}
 
 test "a deserted game is cleared away once each player has missed a turn" {
   hang_up(start_game("quarry"))

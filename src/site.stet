@@ -112,7 +112,11 @@ pub fn Site.start(edit self, edit mail: Mail) {
     if @settings.seed is some(seed) { i128(seed) } else { i128(Random.bytes(8).load_le64(0)) }
   )
   terrain = geology.new_terrain(edit rng)
-  @game = Game(terrain, geology.drill(edit rng, terrain, @players.size))
+  @begin_shift(edit mail, Game(terrain, geology.drill(edit rng, terrain, @players.size)))
+}
+
+fn Site.begin_shift(edit self, edit mail: Mail, take game: Game) {
+  @game = game
   @announce(edit mail, "* The shift begins. The order is {@names().join(", ")}.")
   @announce(edit mail, help.legend())
   for client in @clients() {
