@@ -151,7 +151,7 @@ pub fn keep_time() {
 fn end_overdue_turn(name: Name) {
   change((hall, mail) => {
     if hall.sites.has(name) {
-      hall.update_site(name, site => site.end_turn_if_overdue(edit mail))
+      hall.update_site(name, site => site.end_turn_if_overdue(edit mail, Clock.monotonic()))
     }
   })
 }

@@ -156,6 +156,28 @@ test "nobody waits for a player who has left" with scenarios {
   })
 }
 
+test "leaving out of turn doesn't give the player on turn more time" with scenarios {
+  way_out = each("leave", "quit")
+  with_server(() => {
+    begin(["ann", "bob", "cy"])
+    wait(110s)
+    _ = send("cy", way_out)
+    expect receive("bob") == "* cy leaves.\n"
+    wait(12s)
+    expect receive("bob").starts_with("* The foreman takes ann's turn.\n")
+  })
+}
+
+test "--turn-seconds sets the clock" with scenarios {
+  scenarios.run(main, settings: ["--listen", "127.0.0.1:8090", "--turn-seconds", "5"], () => {
+    begin(["ann", "bob"])
+    wait(3s)
+    expect receive("bob") == ""
+    wait(2s)
+    expect receive("bob").starts_with("* The foreman takes ann's turn.\n")
+  })
+}
+
 test "a player who hangs up is waited for only once" with scenarios {
   with_server(() => {
     begin(["ann", "bob"])
@@ -186,6 +208,18 @@ test "a key brings back a player's seat and samples, even if everyone was cut of
     wait(30s)
     expect field(send("phone", rejoin), "(Your samples): ") == samples
     expect dig_anything("phone").starts_with("* ann digs ")
+  })
+}
+
+test "rejoining doesn't buy more time" with scenarios {
+  hangs_up_first = each(false, true)
+  with_server(() => {
+    rejoin = begin_with_key()
+    wait(110s)
+    if hangs_up_first { close("ann") }
+    expect field(send("phone", rejoin), "Turn ") == "1 of 36, 10s left"
+    wait(12s)
+    expect receive("bob").contains("* ann is back.\n* The foreman takes ann's turn.\n")
   })
 }
 

@@ -35,8 +35,43 @@ pub type Site {
   game: Game? = none,
   deadline: MonotonicTime? = none,  // for the current turn
 }
+  // Nothing that anyone does moves the deadline or changes the game, unless it ends the turn.
+  claim every pub method {
+    if old @game is some(before) and before.has_turns_left() {
+      @turns_played() > before.turns_played or (@game == old @game and @deadline == old @deadline)
+    }
+  }
 
-pub fn Site.new(name: Name, settings: Settings) -> Site { Site { name, settings } }
+  // Each new turn has exactly one turn's time.
+  claim every pub method { @settings == old @settings }
+  claim every pub method {
+    if @game != old @game {
+      any Clock.monotonic() returned now { @deadline == now + @settings.turn_time }
+    }
+  }
+
+  // This is so between calls from the hall, but not in the middle of one.
+  claim every pub method {
+    if (old self).is_on_the_clock() { @is_on_the_clock() }
+  }
+
+  // There's no other way to take a turn.
+  claim every pub method except [start, play, leave, end_turn_if_overdue] { @game == old @game }
+
+// A game in progress has a deadline, and isn't waiting for a player who is gone.
+spec fn Site.is_on_the_clock(self) -> Bool {
+  if @game is some(game) and game.has_turns_left() {
+    @deadline is not none and every seat, player in @players {
+      if game.is_turn_of(seat) { player.presence is not :gone }
+    }
+  }
+}
+
+pub fn Site.new(name: Name, settings: Settings) -> Site {
+  claim result.is_on_the_clock()
+
+  Site { name, settings }
+}
 
 pub fn Site.is_finished(self) -> Bool {
   @players.all(player => player.presence is :gone) or (@game is some(game) and game.is_over())
@@ -49,6 +84,8 @@ pub fn Site.turns_played(self) -> Int { @game?.turns_played else 0 }
 fn Site.names(self) -> List<Text> { @players.map(player => "{player.name}") }
 
 fn Site.seat_of(self, client: ClientId) -> Seat {
+  claim result < @players.size and @players[result].presence == :here(client)
+
   @players.find_where(player => player.presence == :here(client))
     else panic("the hall passes on only a site's own clients")
 }
@@ -91,6 +128,11 @@ pub fn Site.disconnect(edit self, edit mail: Mail, client: ClientId) {
 }
 
 pub fn Site.leave(edit self, edit mail: Mail, client: ClientId) {
+  // Leaving doesn't cost another player their turn.
+  claim if old @game is some(game) and not game.is_turn_of(old @seat_of(client)) {
+    @game == old @game
+  }
+
   seat = @seat_of(client)
   @announce(edit mail, "* {@players[seat].name} leaves.")
   if @game is none {
@@ -128,6 +170,10 @@ fn Site.begin_shift(edit self, edit mail: Mail, take game: Game) {
 }
 
 pub fn Site.play(edit self, edit mail: Mail, client: ClientId, move: Move) {
+  claim succeeds == (old @game is some(game) and game.allows(old @seat_of(client), move))
+  claim if succeeds { @turns_played() > old @turns_played() }
+  claim if fails { self == old self and mail == old mail }
+
   @make_move(edit mail, @seat_of(client), move)
   @begin_turn(edit mail)
 }
@@ -144,8 +190,14 @@ pub fn Site.is_overdue(self, now: MonotonicTime) -> Bool {
   @deadline is some(deadline) and deadline <= now
 }
 
-pub fn Site.end_turn_if_overdue(edit self, edit mail: Mail) {
-  if not @is_overdue(Clock.monotonic()) { return }
+pub fn Site.end_turn_if_overdue(edit self, edit mail: Mail, now: MonotonicTime) {
+  claim if old @deadline is some(deadline) and now >= deadline {
+    @turns_played() > old @turns_played()
+  } else {
+    self == old self
+  }
+
+  if not @is_overdue(now) { return }
 
   seat = @started_game().to_move()
   if @players[seat].presence is :away { @players[seat].presence = :gone }

@@ -1,4 +1,4 @@
-// Lets privacy.tests see a site's secrets, and swap them for others.
+// Lets other tests see a site's secrets, and swap them for others.
 
 pub fn whole_game(site: Site) -> Game { site.started_game() }
 

@@ -1,0 +1,96 @@
+// Has a crew come, go and stall at random, and compares the hall with a plain model of the clock.
+import random
+import tasks
+import ./command { Command }
+import ./hall { Shared }
+import ./mail { ClientId }
+import ./site { Settings, key_of, whole_game }
+import ./wheel { Bite, ledges_in_reach }
+
+const turn_ms = 4000
+
+type Action = digs | looks | leaves | hangs_up | rejoins | waits
+type Presence = here | away | gone
+
+data Model { crew: List<Presence>, turns_played: Int = 0, ms_left: Int = turn_ms }
+
+fn Model.on_turn(self) -> Int { @turns_played % @crew.size }
+
+fn Model.is_open(self) -> Bool {
+  @turns_played < 36 and @crew.any(player => player is not :gone)
+}
+
+fn Model.end_turn(edit self) {
+  @turns_played += 1
+  while @is_open() and @crew[@on_turn()] is :gone { @turns_played += 1 }
+  @ms_left = turn_ms
+}
+
+fn Model.act(edit self, seat: Int, action: Action) {
+  is_here = @crew[seat] is :here
+  match action {
+    :digs => if is_here and seat == @on_turn() { @end_turn() }
+    :looks => {}
+    :leaves => if is_here {
+      @crew[seat] = :gone
+      if seat == @on_turn() { @end_turn() }
+    }
+    :hangs_up => if is_here { @crew[seat] = :away }
+    :rejoins => @crew[seat] = :here
+    :waits => {
+      @ms_left -= 1000  // The hall looks at the clock once in each wait, after a second.
+      if @ms_left <= 0 {
+        late = @on_turn()
+        if @crew[late] is :away { @crew[late] = :gone }
+        @end_turn()
+      }
+
+      @ms_left -= 500
+    }
+  }
+}
+
+fn act(edit client: ClientId, seat: Int, action: Action) {
+  site = hall.find_site("quarry") else panic("the site has closed")
+  game = whole_game(site)
+  ledge = ledges_in_reach(game.hill.floor, game.wheel)[0]
+  match action {
+    :digs => attempt(client, :play(:dig(Bite { first: ledge })))
+    :looks => attempt(client, :look)
+    :leaves => attempt(client, :leave)
+    :hangs_up => {
+      hall.hang_up([client])
+      client = hall.connect()
+    }
+    :rejoins => {
+      client = hall.connect()
+      hall.run(client, :rejoin("quarry", key_of(site, seat) else panic("no such seat")))
+    }
+    :waits => _ = tasks.within(1.5s, hall.keep_time)
+  }
+}
+
+// The model says whether it should have taken effect.
+fn attempt(client: ClientId, command: Command) {
+  hall.run(client, command) catch _ {}
+}
+
+test "turns end when a plain model says, however the crew comes, goes and stalls" (seed: Int) {
+  with Shared = hall.new(Settings { seed, turn_time: Duration.from_ms(turn_ms) }) {
+    var rng = random.new(seed)
+    var clients = List.filled_by(rng.between(2, 4), _ => hall.connect())
+    for seat, client in clients { hall.run(client, :join("quarry", "p{seat}")) }
+    hall.run(clients[0], :start)
+
+    var model = Model { crew: List.filled(clients.size, Presence.here) }
+    while model.is_open() {
+      expect hall.find_site("quarry")?.turns_played() == model.turns_played
+      seat = rng.below(clients.size)
+      action = if rng.chance(0.3) { Action.waits } else { Action.all[rng.below(Action.all.size)] }
+      act(edit clients[seat], seat, action)
+      model.act(seat, action)
+    }
+
+    expect hall.find_site("quarry") is none
+  }
+}
