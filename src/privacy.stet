@@ -2,6 +2,7 @@
 // differ only in that. Nothing calls this code, and main.stet imports it so that it's proved.
 import ./bank { Seat }
 import ./block { Block, max_height, width }
+import ./foreman
 import ./game { Game, Move }
 import ./refusal { Refusal }
 import ./report
@@ -60,6 +61,12 @@ proof fn same_blocks_make_the_same_map(one: View, other: View) {
       prove one.material(block) == other.material(block)
     }
   }
+}
+
+// The foreman is handed the absent player's view, and the whole crew sees what it digs.
+pub proof fn the_foreman_gives_nothing_away(one: Game, other: Game, viewer: Seat, absent: Seat) {
+  require look_alike(one, other, viewer), absent < one.holes.size, one.has_turns_left()
+  claim foreman.choose(View(one, absent)) == foreman.choose(View(other, absent))
 }
 
 fn attempt(edit game: Game, mover: Seat, move: Move) -> Refusal? {

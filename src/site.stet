@@ -191,6 +191,7 @@ pub fn Site.is_overdue(self, now: MonotonicTime) -> Bool {
 }
 
 pub fn Site.end_turn_if_overdue(edit self, edit mail: Mail, now: MonotonicTime) {
+  require not @is_finished()
   claim if old @deadline is some(deadline) and now >= deadline {
     @turns_played() > old @turns_played()
   } else {
@@ -206,6 +207,11 @@ pub fn Site.end_turn_if_overdue(edit self, edit mail: Mail, now: MonotonicTime) 
 }
 
 fn Site.stand_in(edit self, edit mail: Mail) {
+  proved require @game is some(game) and game.has_turns_left()
+
+  // If the foreman's move were refused, the game would be stuck on this turn.
+  claim Site.make_move never failed
+
   seat = @started_game().to_move()
   @announce(edit mail, "* The foreman takes {@players[seat].name}'s turn.")
   bite = foreman.choose(View(@started_game(), seat))

@@ -19,6 +19,7 @@ spec fn ledge_count(floor: Profile, first: Int, end: Int) -> Int {
 pub fn ledges_in_reach(floor: Profile, wheel: Column) -> List<Block> {
   claim every block in result { is_ledge(floor, block) }
   claim every block: Block { result.has(block) == is_in_reach(floor, wheel, block) }
+  claim runs_left_to_right(result)
 
   // While any block is left, the highest one is a ledge.
   claim result.is_empty() == every height in floor { height == 0 }
@@ -37,7 +38,7 @@ fn ledges_between(floor: Profile, first: Int, end: Int) -> List<Block> {
   }
 
   // It has each ledge once, from left to right.
-  claim result.size == ledge_count(floor, first, end)
+  claim result.size == ledge_count(floor, first, end) and runs_left_to_right(result)
   claim every at, block in result {
     first <= block.column < end and ledge_count(floor, first, block.column) == at
   }
@@ -57,6 +58,12 @@ fn ledges_between(floor: Profile, first: Int, end: Int) -> List<Block> {
   }
 
   ledges
+}
+
+spec fn runs_left_to_right(blocks: [Block]) -> Bool {
+  every later in 0..blocks.size {
+    every earlier in 0..later { blocks[earlier].column < blocks[later].column }
+  }
 }
 
 spec fn has_ledge(floor: Profile, column: Column) -> Bool {
