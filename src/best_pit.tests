@@ -23,7 +23,7 @@ test "two ores can pay for cover that neither would alone" {
 }
 
 // The textbook answer, which knows nothing of columns: all the ore, less a minimum cut.
-fn best_value_by_flow(terrain: Terrain) -> Int {
+pub fn best_value_by_flow(terrain: Terrain) -> Int {
   source = width * max_height
   sink = source + 1
   var edges = List<(Int, Int)>(), capacities = List<u32>(), ore = 0

@@ -3,19 +3,21 @@
 import tasks
 import server/scenarios { checkpoint, close, send_sigterm, wait, write_bytes }
 
-fn with_server(scenario: fn()) {
-  scenarios.run(main, settings: ["--listen", "127.0.0.1:8090", "--seed", "1"], scenario)
+pub fn with_settings(settings: List<Text>, scenario: fn()) {
+  scenarios.run(main, settings: settings + ["--listen", "127.0.0.1:8090"], scenario)
 }
 
+fn with_server(scenario: fn()) { with_settings(["--seed", "1"], scenario) }
+
 // Sends a line on the named connection, which stays open, and returns all that it hasn't yet read.
-fn send(connection: Str, line: Str) -> Text {
+pub fn send(connection: Str, line: Str) -> Text {
   write_bytes(connection, "{line}\n", 1s).bytes().utf8_lossy()
 }
 
-fn receive(connection: Str) -> Text { write_bytes(connection, "", 1s).bytes().utf8_lossy() }
+pub fn receive(connection: Str) -> Text { write_bytes(connection, "", 1s).bytes().utf8_lossy() }
 
 // Seats the players at "quarry", each on a connection of their own name, with nothing left to read.
-fn gather(names: [Str]) {
+pub fn gather(names: [Str]) {
   for name in names { _ = send(name, "join quarry {name}") }
   for name in names { _ = receive(name) }
 }
@@ -61,7 +63,7 @@ fn begin(names: [Str]) {
 }
 
 // What follows `label` on the last line that has it.
-fn field(text: Str, label: Str) -> Text {
+pub fn field(text: Str, label: Str) -> Text {
   line = text.lines().last_where(line => line.contains(label)) else panic("no {label} in {text}")
   line.cut_text(label).1 else panic("the line has the label")
 }
@@ -169,7 +171,7 @@ test "leaving out of turn doesn't give the player on turn more time" with scenar
 }
 
 test "--turn-seconds sets the clock" with scenarios {
-  scenarios.run(main, settings: ["--listen", "127.0.0.1:8090", "--turn-seconds", "5"], () => {
+  with_settings(["--turn-seconds", "5"], () => {
     begin(["ann", "bob"])
     wait(3s)
     expect receive("bob") == ""

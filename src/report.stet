@@ -3,7 +3,7 @@ import ./bank { Bank, Seat, stake }
 import ./best_pit
 import ./block { Block, Material }
 import ./game { Game, Move }
-import ./hill { Profile, Terrain, pit_value, stands }
+import ./hill { Profile, Terrain, is_safe_pit, pit_value, stands }
 import ./screen { describe, signed }
 
 // Tells of a move and the bounties that it settled. `names` has the players' names, by seat.
@@ -45,7 +45,20 @@ fn settlements(before: Bank, after: Bank, names: [Text]) -> List<Text> {
 
 // Lays the whole hill open, and sets the crew's pit beside the best one.
 pub fn results(game: Game, names: [Text]) -> Text {
-  proved require game.is_over()
+  proved require not game.has_turns_left()
+
+  // It draws the crew's pit, and then a safe one that no safe pit beats.
+  claim pit.calls.size == 2
+  claim before pit(_, ground, floor) {
+    ground == game.hill.terrain
+      and if not pit called {
+        floor == game.hill.floor
+      } else {
+        is_safe_pit(ground, floor) and every other: Profile {
+          if is_safe_pit(ground, other) { pit_value(ground, other) <= pit_value(ground, floor) }
+        }
+      }
+  }
 
   terrain = game.hill.terrain
   best = best_pit.find(terrain)
