@@ -1,3 +1,5 @@
+import ./sketch { at }
+
 with Shared = new(Settings { seed: 1, turn_time: 2m })
 
 pub fn run(client: ClientId, command: Command) {
@@ -40,6 +42,24 @@ test "abandoned games can't fill the hall, or push out one that's being played" 
   for number in 0..max_clients + 5 { hang_up(start_game("site{number}")) }
   expect open_sites().size == max_clients
   expect open_sites().has("quarry")
+}
+
+test "a new site in a full hall replaces the deserted game with the fewest turns played" {
+  for number in 0..2000 {
+    clients = start_game("site{number}")
+    if number != 700 { run(clients[0], :play(:offer(1, [at("a1")]))) }
+    hang_up(clients)
+  }
+
+  expect open_sites().size == 2000
+  _ = start_game("quarry")
+  expect open_sites().size == 2000 and not open_sites().has("site700")
+}
+
+test "every site's clock runs, however many are overdue at once" {
+  for number in 0..100 { _ = start_game("site{number}") }
+  _ = tasks.within(121s, keep_time)
+  for number in 0..100 { expect find_site("site{number}")?.turns_played() == 1 }
 }
 
 test "a client that stops reading is cut off, and the others aren't" {

@@ -78,6 +78,7 @@ test "a game needs two players, and admits no more once it starts" with scenario
     gather(["ann"])
     expect send("ann", "start") == "No: a game needs at least two players.\n"
     expect send("ann", "dig a1") == "No: the game hasn't started.\n"
+    expect send("ann", "look") == "No: the game hasn't started.\n"
     begin(["bob"])
     expect send("bob", "start") == "No: that game has already started.\n"
     expect send("cy", "join quarry cy").ends_with("No: that game has already started.\n")
@@ -106,6 +107,29 @@ test "each player is shown their own samples, and nobody else's" with scenarios 
     }
 
     expect all_holes.size == 12
+  })
+}
+
+test "without --seed, one game's hill says nothing of the next" with scenarios {
+  with_settings([], () => {
+    var boards = Set<Text>()
+    for _ in 0..3 {
+      begin(["ann", "bob"])
+      boards.add(send("ann", "look").cut_text("<@@>").1 else panic("no board"))
+      for name in ["ann", "bob"] { _ = send(name, "leave") }
+    }
+
+    expect boards.size == 3
+  })
+}
+
+test "a player who offered last turn is asked only to dig" with scenarios {
+  with_server(() => {
+    begin(["ann", "bob"])
+    _ = send("ann", "offer 1 a1")
+    expect field(receive("bob"), "Your move: ") == "dig BLOCK [BLOCK], or offer COINS BLOCK..."
+    _ = dig_anything("bob")
+    expect field(receive("ann"), "Your move: ") == "dig BLOCK [BLOCK]"
   })
 }
 
@@ -167,6 +191,15 @@ test "leaving out of turn doesn't give the player on turn more time" with scenar
     expect receive("bob") == "* cy leaves.\n"
     wait(12s)
     expect receive("bob").starts_with("* The foreman takes ann's turn.\n")
+  })
+}
+
+test "a player who stops reading doesn't stop the clock" with scenarios {
+  with_server(() => {
+    begin(["ann", "bob"])
+    _ = send("ann", "help\n".repeat(500))
+    wait(121s)  // The hall looks at the clock once a second.
+    expect field(receive("bob"), "Turn ").starts_with("2 of")
   })
 }
 
@@ -235,11 +268,46 @@ test "a seat has one connection, however many use its key at once" with scenario
   })
 }
 
+test "each key opens its owner's seat, with their samples" with scenarios {
+  with_server(() => {
+    names = ["ann", "bob", "cy", "di"]
+    gather(names)
+    screens = [send("ann", "start"), receive("bob"), receive("cy"), receive("di")]
+    for seat, screen in screens {
+      reply = send("phone{seat}", field(screen, "come back with: "))
+      expect reply.contains("* {names[seat]} is back.")
+      expect field(reply, "(Your samples): ") == field(screen, "(Your samples): ")
+    }
+  })
+}
+
+const wrong_key = "Goodbye: no game in progress has that site and key.\n"
+
+test "a key has to be exact" with scenarios {
+  with_server(() => {
+    rejoin = begin_with_key()
+    shortened = rejoin[..rejoin.size - 1]
+    for number, guess in [shortened, "{shortened}x", "{rejoin}0"] {
+      expect send("eve{number}", guess).ends_with(wrong_key)
+    }
+  })
+}
+
+test "a key stops working when its game ends, even if the same game is dealt again" with scenarios {
+  with_server(() => {
+    rejoin = begin_with_key()
+    for name in ["ann", "bob"] { _ = send(name, "leave") }
+    expect send("phone", rejoin).ends_with(wrong_key)
+    begin(["ann", "bob"])
+    expect send("laptop", rejoin).ends_with(wrong_key)
+  })
+}
+
 test "a wrong key gets no seat and no second try" with scenarios {
   with_server(() => {
     rejoin = begin_with_key()
     reply = write_bytes("eve", "rejoin quarry {"0".repeat(32)}\n{rejoin}\n", 1s)
-    expect reply.bytes().ends_with("Goodbye: no game in progress has that site and key.\n")
+    expect reply.bytes().ends_with(wrong_key)
     expect reply.is_closed()
     expect receive("ann") == ""
   })
@@ -268,6 +336,25 @@ test "a typo keeps the connection, and an endless line ends it" with scenarios {
     expect send("ann", "") == ""
     expect send("ann", "jion").starts_with("No: that isn't a command")
     expect send("ann", "x".repeat(2000)) == "Goodbye: that line is too long.\n"
+  })
+}
+
+test "a line can have 1,024 bytes, and no more" with scenarios {
+  with_server(() => {
+    expect send("ann", "help".pad_end(1024)).contains("You share one wheel")
+    expect send("ann", "help".pad_end(1025)) == "Goodbye: that line is too long.\n"
+  })
+}
+
+test "silence ends a connection after an hour, or after two minutes in a line" with scenarios {
+  (typed, limit) = each(("", 1h), ("loo", 2m))
+  with_server(() => {
+    gather(["ann"])
+    _ = write_bytes("ann", typed, 1s)
+    wait(limit - 10s)
+    expect receive("ann") == ""
+    wait(20s)
+    expect receive("ann") == "Goodbye: you've been quiet for too long.\n"
   })
 }
 
