@@ -24,13 +24,17 @@ test "two ores can pay for cover that neither would alone" {
 
 // The textbook answer, which knows nothing of columns: all the ore, less a minimum cut.
 pub fn best_value_by_flow(terrain: Terrain) -> Int {
+  best_worth_by_flow(terrain, material => material.value)
+}
+
+fn best_worth_by_flow(terrain: Terrain, worth: fn(Material) -> Int) -> Int {
   source = width * max_height
   sink = source + 1
   var edges = List<(Int, Int)>(), capacities = List<u32>(), ore = 0
   for column in 0..width {
     for row in 0..terrain.surface[column] {
       node = column * max_height + row
-      value = terrain.ground[column][row].value
+      value = worth(terrain.ground[column][row])
       ore += max(value, 0)
       edges.push(if value > 0 { (source, node) } else { (node, sink) })
       capacities.push(u32(value.abs()))
@@ -46,7 +50,7 @@ pub fn best_value_by_flow(terrain: Terrain) -> Int {
   ore - network.max_flow(source, sink, capacities).total
 }
 
-test "the best pit agrees with a maximum flow on any hill" (seed: Int) {
+fn random_terrain(seed: Int) -> Terrain {
   var rng = random.new(seed)
   var surface: Profile = [0; width]
   var ground: Ground = [[:soil; max_height]; width]
@@ -59,6 +63,19 @@ test "the best pit agrees with a maximum flow on any hill" (seed: Int) {
     }
   }
 
-  terrain = Terrain { surface, ground }
+  Terrain { surface, ground }
+}
+
+test "the best pit agrees with a maximum flow on any hill" (seed: Int) {
+  terrain = random_terrain(seed)
   expect best_value(terrain) == best_value_by_flow(terrain)
+}
+
+// If each block cost a thousandth of a coin more, only the smallest of the best pits would still
+// win.
+test "the best pit digs nothing that gains nothing" (seed: Int) {
+  terrain = random_terrain(seed)
+  blocks = terrain.surface.sum() - find(terrain).sum()
+  expect 1000 * best_value(terrain) - blocks
+    == best_worth_by_flow(terrain, material => 1000 * material.value - 1)
 }

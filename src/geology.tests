@@ -8,6 +8,18 @@ test "a new hill is worth digging, and shows no ore on its surface" (seed: Int) 
   for column, level in terrain.surface { expect terrain.material(Block { column, level }) == :soil }
 }
 
+test "a block that isn't ore is what its shading says" (seed: Int) {
+  var rng = random.new(seed)
+  terrain = new_terrain(edit rng)
+  for column, height in terrain.surface {
+    for level in 1..=height {
+      block = Block { column, level }
+      material = terrain.material(block)
+      expect material.is_ore() or material == layer(terrain.surface, block)
+    }
+  }
+}
+
 test "each player has three holes of their own, and some ore in them" (seed: Int) {
   var rng = random.new(seed)
   terrain = new_terrain(edit rng)
