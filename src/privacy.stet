@@ -45,10 +45,7 @@ pub proof fn a_board_gives_nothing_away(one: Game, other: Game, viewer: Seat, na
   require look_alike(one, other, viewer)
   claim screen.board(View(one, viewer), names) == screen.board(View(other, viewer), names)
 
-  spec in_one = View(one, viewer)
-  spec in_other = View(other, viewer)
-  prove every block: Block { in_one.material(block) == in_other.material(block) }
-  same_blocks_make_the_same_map(in_one, in_other)
+  same_blocks_make_the_same_map(View(one, viewer), View(other, viewer))
 }
 
 proof fn same_blocks_make_the_same_map(one: View, other: View) {
