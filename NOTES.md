@@ -29,14 +29,18 @@ SPEC.md is a short brief. These are the readings that the program takes.
 - Nothing lies beyond the first and last columns, so a block there holds up only two.
 - No ore is on the surface at the start. No two players drill the same column, and each strikes some ore.
 - Players who tie for the most cash share the win. The best pit digs nothing that gains nothing.
-- The foreman takes the most valuable single block in reach, on the absent player's account.
+- The foreman takes the most valuable single block in reach, on the absent player's account. A tie
+  goes to the leftmost.
+- Leaving or rejoining never adds time to a turn. Clocks are checked once a second, so a turn can run
+  up to a second over.
 - A player who is cut off is waited for through one turn. After that, or after `leave`, the foreman
   moves for them at once until they rejoin. Before the start, being cut off gives up the seat.
 - A site closes when its game ends or nobody is left to wait for. Its keys then stop working, so a
   player who is away at the end doesn't see the results.
 - Rejoining takes the seat from any connection that still has it. Keys travel in plain text.
 - A connection is closed for a wrong key, a line over 1,024 bytes, an hour's silence, two minutes'
-  silence in the middle of a line, or 64 KB of output that it hasn't taken. A typo doesn't close it.
+  silence in the middle of a line, 64 KB of output that it hasn't taken, or a minute in which nothing
+  can be sent to it. A typo doesn't close it.
 - After a burst of 50 commands, a connection is slowed to five a second.
 - The server holds 2,000 connections and 2,000 sites. A new site past that replaces the deserted game
   with the fewest turns played.

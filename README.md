@@ -65,17 +65,37 @@ For every hill and every sequence of moves:
   player takes its last block, to that player, and never again. None is still open after the last
   turn. Each player's cash is their stake, plus what they dug, plus the bounties that they won, less
   those that they offered and didn't get back (src/bank.stet, src/game.stet).
-- **The best pit** obeys the same slope rule, and no pit that obeys it has a greater net value
-  (src/best_pit.stet).
-- **Turns.** Only the player whose turn it is can move, and a refused move changes nothing. While a
-  block is left, some ledge is in reach, and that player may take it (src/game.stet, src/wheel.stet).
-- **Samples.** The map that a player's board is drawn from has a buried block only if they drilled
-  its column, and every block that it has is true (src/view.stet).
+- **Moves.** A move is accepted exactly when src/rulebook.stet allows it, which covers whose turn it
+  is, the game's end, the wheel's reach, the shape of a bite and what may be offered. A dig takes
+  just the blocks that were named, on its digger's account. An offer leaves the hill and the wheel
+  alone, and a refused move changes nothing. While a block is left, some ledge is in reach
+  (src/game.stet, src/wheel.stet, src/site.stet).
+- **The best pit** obeys the same slope rule, and no pit that obeys it has a greater net value. The
+  two pits that are passed on to be drawn are the crew's and such a best one (src/best_pit.stet,
+  src/report.stet). The pictures, figures and winners in the text are only tested, by reading them
+  back from whole games (src/results.tests).
+- **Samples.** Take two games that differ only in ground that's hidden from you, and in where the
+  others drilled. Your board is the same in both, and so are the foreman's choice and the refusal of
+  anyone's move. A move and its report show nothing more than the blocks that it takes or lays bare
+  (src/privacy.stet). The map that your board is drawn from is true (src/view.stet), and the results
+  are drawn only once the game is over (src/report.stet). That you're sent your own board, and that
+  no other message gives away ground, holes or a key, is only tested: src/privacy.tests compares all
+  that the hall sends to a player or an outsider in two such games. Neither covers how long a reply
+  takes, or what could be guessed from how hills are made.
+- **The clock.** Each turn gets one turn's time, and nothing that happens at a site moves the
+  deadline while that turn lasts. A site that's checked after its deadline ends the turn, and it
+  never waits for a player whom it counts as gone. The foreman picks the most valuable block in
+  reach, and is never refused (src/site.stet, src/foreman.stet). That the hall checks every site
+  each second, who counts as gone, and that the foreman takes no turns beyond those, are only tested
+  (src/turn_clock.tests).
 
-The rest is only tested: reading commands, drawing boards and results, sending each to the right
-player, the order of turns, how far the wheel reaches, the shape of a bite, that fair offers and
-two-block bites are accepted, making hills, the clock, the foreman and rejoining. It isn't proved
-that nothing panics, but a panic undoes its command and ends only that connection.
+The proofs take the blocks' values, `holds_up`, `stands` and `Terrain.material` as definitions.
+
+Also only tested are reading commands, drawing boards, delivering text, keys and rejoining, a
+connection's limits, making hills, and that the best pit is the smallest of its value. Turning away
+the 2,001st connection isn't tested. It isn't proved that nothing panics. A panic undoes its command
+and ends only that connection, but one that kept happening as the clock ended a turn would leave
+that game waiting.
 
 ## Where the rest is
 In src/, talk.stet serves one connection, command.stet parses its lines, and hall.stet has what the
