@@ -92,10 +92,9 @@ For every hill and every sequence of moves:
 The proofs take the blocks' values, `holds_up`, `stands` and `Terrain.material` as definitions.
 
 Also only tested are reading commands, drawing boards, delivering text, keys and rejoining, a
-connection's limits, making hills, and that the best pit is the smallest of its value. Turning away
-the 2,001st connection isn't tested. It isn't proved that nothing panics. A panic undoes its command
-and ends only that connection, but one that kept happening as the clock ended a turn would leave
-that game waiting.
+connection's limits, making hills, and that the best pit is the smallest of its value. It isn't
+proved that nothing panics. A panic undoes its command and ends only that connection, but one that
+kept happening as the clock ended a turn would leave that game waiting.
 
 ## Where the rest is
 In src/, talk.stet serves one connection, command.stet parses its lines, and hall.stet has what the

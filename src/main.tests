@@ -358,6 +358,15 @@ test "silence ends a connection after an hour, or after two minutes in a line" w
   })
 }
 
+test "a full server turns a newcomer away, and keeps its players" with scenarios {
+  with_server(() => {
+    begin(["ann", "bob"])
+    _ = tasks.map_index(1998, max_tasks: 50, number => send("guest{number}", "look"))
+    expect send("late", "look") == "Goodbye: the server is full.\n"
+    expect dig_anything("ann").starts_with("* ann digs ")
+  })
+}
+
 test "a flood of commands is slowed, and doesn't hold up a shutdown" with scenarios {
   with_server(() => {
     gather(["ann"])
