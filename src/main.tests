@@ -246,6 +246,17 @@ test "a key brings back a player's seat and samples, even if everyone was cut of
   })
 }
 
+test "a player who is cut off just before their deadline has time to come back" with scenarios {
+  with_server(() => {
+    rejoin = begin_with_key()
+    wait(118s)
+    close("ann")
+    wait(4s)
+    expect field(dig_anything("bob"), "Turn ").starts_with("3 of")
+    expect send("phone", rejoin).contains("Your move")
+  })
+}
+
 test "rejoining doesn't buy more time" with scenarios {
   hangs_up_first = each(false, true)
   with_server(() => {
