@@ -18,7 +18,7 @@ import ./view { View }
 pub data Settings { seed: Int?, turn_time: Duration }
 
 // The game waits one turn's time for a player who is away, and not at all for one who is gone.
-type Presence = here(ClientId) | away | gone
+type Presence = here(ClientId) | away(since: MonotonicTime) | gone
 
 // Whoever has a player's key can take their seat.
 data Player { name: Name, key: Text, presence: Presence }
@@ -57,6 +57,15 @@ pub type Site {
 
   // There's no other way to take a turn.
   claim every pub method except [start, play, leave, end_turn_if_overdue] { @game == old @game }
+
+  // Nor is there another way for a player to be given up on.
+  claim every pub method except [leave, end_turn_if_overdue] {
+    if old @game is not none {
+      every seat, was in old @players {
+        @players[seat].presence is not :gone or was.presence is :gone
+      }
+    }
+  }
 
 // A game in progress has a deadline, and isn't waiting for a player who is gone.
 spec fn Site.is_on_the_clock(self) -> Bool {
@@ -120,10 +129,14 @@ pub fn Site.rejoin(edit self, edit mail: Mail, client: ClientId, key: Str) -> Cl
 }
 
 pub fn Site.disconnect(edit self, edit mail: Mail, client: ClientId) {
+  claim if old @game is not none {
+    any Clock.monotonic() returned now { @players[old @seat_of(client)].presence == :away(now) }
+  }
+
   if @game is none { return @leave(edit mail, client) }
 
   seat = @seat_of(client)
-  @players[seat].presence = :away
+  @players[seat].presence = :away(Clock.monotonic())
   @announce(edit mail, "* {@players[seat].name} has lost the connection.")
 }
 
@@ -198,10 +211,15 @@ pub fn Site.end_turn_if_overdue(edit self, edit mail: Mail, now: MonotonicTime) 
     self == old self
   }
 
+  // Nobody is given up on until they've had a whole turn's time to come back.
+  claim every seat, was in old @players {
+    @players[seat] == was or (was.presence is :away(since) and now - since >= @settings.turn_time)
+  }
+
   if not @is_overdue(now) { return }
 
   seat = @started_game().to_move()
-  if @players[seat].presence is :away { @players[seat].presence = :gone }
+  if @players[seat].presence is :away(_) { @players[seat].presence = :gone }
   @stand_in(edit mail)
   @begin_turn(edit mail)
 }
