@@ -33,8 +33,9 @@ SPEC.md is a short brief. These are the readings that the program takes.
   goes to the leftmost.
 - Leaving or rejoining never adds time to a turn. Clocks are checked once a second, so a turn can run
   up to a second over.
-- A player who is cut off is waited for through one turn. After that, or after `leave`, the foreman
-  moves for them at once until they rejoin. Before the start, being cut off gives up the seat.
+- A player who is cut off is waited for until a turn of theirs runs out when they've been away for at
+  least a turn's time. After that, or after `leave`, the foreman moves for them at once until they
+  rejoin. Before the start, being cut off gives up the seat.
 - A site closes when its game ends or nobody is left to wait for. Its keys then stop working, so a
   player who is away at the end doesn't see the results.
 - Rejoining takes the seat from any connection that still has it. Keys travel in plain text.

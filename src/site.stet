@@ -219,7 +219,10 @@ pub fn Site.end_turn_if_overdue(edit self, edit mail: Mail, now: MonotonicTime) 
   if not @is_overdue(now) { return }
 
   seat = @started_game().to_move()
-  if @players[seat].presence is :away(_) { @players[seat].presence = :gone }
+  if @players[seat].presence is :away(since) and now - since >= @settings.turn_time {
+    @players[seat].presence = :gone
+  }
+
   @stand_in(edit mail)
   @begin_turn(edit mail)
 }

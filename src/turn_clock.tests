@@ -10,9 +10,9 @@ import ./wheel { Bite, ledges_in_reach }
 const turn_ms = 4000
 
 type Action = digs | looks | leaves | hangs_up | rejoins | waits
-type Presence = here | away | gone
+type Presence = here | away(since_ms: Int) | gone
 
-data Model { crew: List<Presence>, turns_played: Int = 0, ms_left: Int = turn_ms }
+data Model { crew: List<Presence>, turns_played: Int = 0, now_ms: Int = 0, due_ms: Int = turn_ms }
 
 fn Model.on_turn(self) -> Int { @turns_played % @crew.size }
 
@@ -23,7 +23,7 @@ fn Model.is_open(self) -> Bool {
 fn Model.end_turn(edit self) {
   @turns_played += 1
   while @is_open() and @crew[@on_turn()] is :gone { @turns_played += 1 }
-  @ms_left = turn_ms
+  @due_ms = @now_ms + turn_ms
 }
 
 fn Model.act(edit self, seat: Int, action: Action) {
@@ -35,17 +35,17 @@ fn Model.act(edit self, seat: Int, action: Action) {
       @crew[seat] = :gone
       if seat == @on_turn() { @end_turn() }
     }
-    :hangs_up => if is_here { @crew[seat] = :away }
+    :hangs_up => if is_here { @crew[seat] = :away(@now_ms) }
     :rejoins => @crew[seat] = :here
     :waits => {
-      @ms_left -= 1000  // The hall looks at the clock once in each wait, after a second.
-      if @ms_left <= 0 {
+      @now_ms += 1000  // The hall looks at the clock once in each wait, after a second.
+      if @now_ms >= @due_ms {
         late = @on_turn()
-        if @crew[late] is :away { @crew[late] = :gone }
+        if @crew[late] is :away(since_ms) and since_ms + turn_ms <= @now_ms { @crew[late] = :gone }
         @end_turn()
       }
 
-      @ms_left -= 500
+      @now_ms += 500
     }
   }
 }
