@@ -390,6 +390,15 @@ test "a flood of commands is slowed, and doesn't hold up a shutdown" with scenar
   })
 }
 
+test "a flood of blank lines is slowed too" with scenarios {
+  with_server(() => {
+    gather(["eve"])
+    expect send("eve", "\n".repeat(100) + "look") == ""
+    wait(10s)
+    expect receive("eve") == "No: the game hasn't started.\n"
+  })
+}
+
 test "a web page can't post commands to the port" with scenarios {
   with_server(() => {
     gather(["ann"])
