@@ -33,6 +33,11 @@ fn disconnect(client: ClientId) {
 fn tell(client: ClientId, text: Str) { hall.change((_, mail) => mail.tell(client, text)) }
 
 pub fn handle_connection(edit connection: listener.Connection) {
+  // Whatever a line holds, it counts against the pace before the next is read.
+  claim before listener.Connection.read_line_or {
+    after listener.Connection.read_line_or returned some(_) { keep_pace returned _ }
+  }
+
   guest = Guest { client: hall.connect() }
   client = guest.client
   tell(client, help.welcome)
@@ -49,18 +54,21 @@ pub fn handle_connection(edit connection: listener.Connection) {
       () => hall.has_mail(client),
     ) else continue
     if line.trim().is_empty() { continue }
-
-    while allowance.try_take(pace, Clock.monotonic()) is :wait(delay) {
-      if listener.is_draining() { fail listener.EndReason.draining }
-      connection.flush()
-      if tasks.sleep(delay) is not :woke { fail listener.EndReason.aborted }
-    }
+    keep_pace(edit connection, edit allowance)
 
     obey(client, line) catch refusal {
       // People make typos, so only a wrong key ends the connection.
       if refusal is :wrong_key { return connection.send("Goodbye: {refusal.message}.\n") }
       tell(client, "No: {refusal.message}.")
     }
+  }
+}
+
+fn keep_pace(edit connection: listener.Connection, edit allowance: Bucket) {
+  while allowance.try_take(pace, Clock.monotonic()) is :wait(delay) {
+    if listener.is_draining() { fail listener.EndReason.draining }
+    connection.flush()
+    if tasks.sleep(delay) is not :woke { fail listener.EndReason.aborted }
   }
 }
 
