@@ -42,6 +42,6 @@ SPEC.md is a short brief. These are the readings that the program takes.
 - A connection is closed for a wrong key, a line over 1,024 bytes, an hour's silence, two minutes'
   silence in the middle of a line, 64 KB of output that it hasn't taken, or a minute in which nothing
   can be sent to it. A typo doesn't close it.
-- After a burst of 50 commands, a connection is slowed to five a second.
+- After a burst of 50 lines, blank or not, a connection is slowed to five a second.
 - The server holds 2,000 connections and 2,000 sites. A new site past that replaces the deserted game
   with the fewest turns played.

@@ -53,8 +53,8 @@ pub fn handle_connection(edit connection: listener.Connection) {
       hall.doorbell(client),
       () => hall.has_mail(client),
     ) else continue
-    if line.trim().is_empty() { continue }
     keep_pace(edit connection, edit allowance)
+    if line.trim().is_empty() { continue }
 
     obey(client, line) catch refusal {
       // People make typos, so only a wrong key ends the connection.
