@@ -399,6 +399,17 @@ test "a flood of blank lines is slowed too" with scenarios {
   })
 }
 
+test "a player can't cut off a slow rival by rejoining from many connections" with scenarios {
+  with_server(() => {
+    name = "e".repeat(16)
+    gather([name, "bob"])
+    rejoin = field(send(name, "start"), "come back with: ")
+    _ = tasks.map_index(110, number => send("eve{number}", "{rejoin}\n".repeat(45)))
+    expect not receive("bob").contains("Goodbye")
+    expect send("bob", "look").ends_with("Waiting for {name}.\n")
+  })
+}
+
 test "a web page can't post commands to the port" with scenarios {
   with_server(() => {
     gather(["ann"])
