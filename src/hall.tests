@@ -1,3 +1,5 @@
+import random
+import ./site { key_of }
 import ./sketch { at }
 
 with Shared = new(Settings { seed: 1, turn_time: 2m })
@@ -69,4 +71,46 @@ test "a client that stops reading is cut off, and the others aren't" {
   expect outbox.is_last and outbox.text.ends_with("too far behind.\n")
   expect outbox.text.size < max_outbox_size + 100
   expect not take_outbox(clients[1]).is_last
+}
+
+// Each visit is on a new connection, so a connection's own pace would be no help.
+test "however others come and go, a player hears a trickle and can get back in" (seed: Int) {
+  has_started = each(false, true)
+  var rng = random.new(seed)
+  ann = if has_started { start_game("quarry")[0] } else { connect() }
+  if not has_started { run(ann, :join("quarry", "ann")) }
+  quarry = find_site("quarry") else panic("the site has closed")
+  commands: List<Command> = [
+    :join("quarry", "eve"),
+    :rejoin("quarry", key_of(quarry, 1) else "guess"),
+    :play(:offer(1, [at("a1")])),
+    :look,
+    :help,
+    :leave,
+    :quit,
+  ]
+
+  _ = take_outbox(ann)
+  var lines_heard = 0
+  for second in 0..3 {
+    for _ in 0..60 {
+      visitor = connect()
+      for _ in 0..rng.between(1, 8) {
+        run(visitor, commands[rng.below(commands.size)]) catch _ {}
+      }
+
+      hang_up([visitor])
+    }
+
+    // That's a line for each arrival, and another for each departure.
+    lines_heard += take_outbox(ann).text.count("\n")
+    expect lines_heard <= 2 * (30 + second)
+    _ = tasks.sleep(1s)
+  }
+
+  if has_started {
+    for _ in 0..30 {
+      run(connect(), :rejoin("quarry", key_of(quarry, 0) else panic("no seat")))
+    }
+  }
 }
