@@ -43,5 +43,7 @@ SPEC.md is a short brief. These are the readings that the program takes.
   silence in the middle of a line, 64 KB of output that it hasn't taken, or a minute in which nothing
   can be sent to it. A typo doesn't close it.
 - After a burst of 50 lines, blank or not, a connection is slowed to five a second.
+- After a burst of 30, a site takes one `join` a second, and each seat one `rejoin` a second. Any more
+  are refused, and the connection stays open.
 - The server holds 2,000 connections and 2,000 sites. A new site past that replaces the deserted game
   with the fewest turns played.

@@ -394,7 +394,9 @@ test "a flood of blank lines is slowed too" with scenarios {
   with_server(() => {
     gather(["eve"])
     expect send("eve", "\n".repeat(100) + "look") == ""
-    wait(10s)
+    wait(7s)
+    expect receive("eve") == ""
+    wait(1s)
     expect receive("eve") == "No: the game hasn't started.\n"
   })
 }

@@ -13,6 +13,7 @@ pub table Refusal | message: Str {
   name_taken      | "someone at that site has that name"
   site_full       | "that site already has four players"
   wrong_key       | "no game in progress has that site and key"
+  too_often       | "there's been too much coming and going. Try again in a second"
   too_few_players | "a game needs at least two players"
   already_started | "that game has already started"
   not_started     | "the game hasn't started"

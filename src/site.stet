@@ -1,6 +1,7 @@
 // A site is where one crew gathers and plays one game. It decides who is told what.
 import codec
 import random
+import rate_limit { Bucket, BucketLimit }
 import sha256
 import ./bank { Seat, max_players }
 import ./command { Name }
@@ -20,8 +21,22 @@ pub data Settings { seed: Int?, turn_time: Duration }
 // The game waits one turn's time for a player who is away, and not at all for one who is gone.
 type Presence = here(ClientId) | away(since: MonotonicTime) | gone
 
-// Whoever has a player's key can take their seat.
-data Player { name: Name, key: Text, presence: Presence }
+// The crew hears of each arrival and departure, so a flood of them would fill a player's outbox. A
+// connection's own pace can't prevent that, since anyone can open another.
+const arrival_pace = BucketLimit { n: 1, per: 1s, burst: 30 }
+
+fn new_allowance() -> Bucket { Bucket.full(arrival_pace, Clock.monotonic()) }
+
+fn count_arrival(edit allowance: Bucket) {
+  if allowance.try_take(arrival_pace, Clock.monotonic()) is :wait(_) { fail Refusal.too_often }
+}
+
+data Player {
+  name: Name,
+  key: Text,  // Whoever has it can take the seat.
+  presence: Presence,
+  rejoins: Bucket,  // Each seat has its own, or one player could keep another out.
+}
 
 fn Player.client(self) -> ClientId? {
   if @presence is :here(client) { client } else { none }
@@ -31,6 +46,7 @@ fn Player.client(self) -> ClientId? {
 pub type Site {
   name: Name,
   settings: Settings,
+  joins: Bucket,
   players: List<Player> = [],
   game: Game? = none,
   deadline: MonotonicTime? = none,  // for the current turn
@@ -79,7 +95,7 @@ spec fn Site.is_on_the_clock(self) -> Bool {
 pub fn Site.new(name: Name, settings: Settings) -> Site {
   claim result.is_on_the_clock()
 
-  Site { name, settings }
+  Site { name, settings, joins: new_allowance() }
 }
 
 pub fn Site.is_finished(self) -> Bool {
@@ -107,8 +123,10 @@ pub fn Site.join(edit self, edit mail: Mail, client: ClientId, name: Name) {
   if @game is not none { fail Refusal.already_started }
   if @players.size == max_players { fail Refusal.site_full }
   if @players.any(player => player.name == name) { fail Refusal.name_taken }
+  count_arrival(edit @joins)
 
-  @players.push(Player { name, key: codec.hex(Random.bytes(16)), presence: :here(client) })
+  key = codec.hex(Random.bytes(16))
+  @players.push(Player { name, key, presence: :here(client), rejoins: new_allowance() })
   @announce(edit mail, "* {name} joins {@name}. The crew is {@names().join(", ")}.")
 }
 
@@ -117,6 +135,8 @@ pub fn Site.join(edit self, edit mail: Mail, client: ClientId, name: Name) {
 pub fn Site.rejoin(edit self, edit mail: Mail, client: ClientId, key: Str) -> ClientId? {
   seat = @players.find_where(player => sha256.constant_time_eq(player.key, key))
     else fail Refusal.wrong_key
+  count_arrival(edit @players[seat].rejoins)
+
   displaced = @players[seat].client()
   if displaced is some(other) {
     mail.tell(other, "Your seat has moved to another connection.")

@@ -10,7 +10,7 @@ import ./mail { ClientId }
 
 const max_line_size = 1024
 
-// Faster than anyone types, but too slow to fill another player's outbox by joining and leaving.
+// Faster than anyone types, but too slow for one connection to keep the server busy.
 const pace = BucketLimit { n: 5, per: 1s, burst: 50 }
 
 pub const options: listener.Options = listener.Options {
