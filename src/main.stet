@@ -6,6 +6,7 @@ import tasks
 import server/listener
 import ./hall { Shared }
 import ./privacy
+import ./screen
 import ./site { Settings }
 import ./talk
 
@@ -17,6 +18,9 @@ data Options is cli.Cli {
   turn_seconds: TurnSeconds = 120,  // how long a player has to move
   seed: Int?,                       // deals the same hill in every game, for practice
 }
+
+// There's no other way to draw a player's samples.
+claim never uses screen.board except [site.Site.show_board]
 
 // The exit code is 2 for a bad option, and 1 for any other failure.
 fn main() {

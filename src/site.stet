@@ -133,6 +133,9 @@ pub fn Site.join(edit self, edit mail: Mail, client: ClientId, name: Name) {
 // Returns the client that had the seat until now, if any. A player often knows that their old
 // connection is dead before the server does.
 pub fn Site.rejoin(edit self, edit mail: Mail, client: ClientId, key: Str) -> ClientId? {
+  // A seat changes hands only for its own key.
+  claim every seat, was in old @players { @players[seat] == was or was.key == key }
+
   seat = @players.find_where(player => sha256.constant_time_eq(player.key, key))
     else fail Refusal.wrong_key
   count_arrival(edit @players[seat].rejoins)
@@ -268,16 +271,20 @@ fn Site.begin_turn(edit self, edit mail: Mail) {
   @deadline = Clock.monotonic() + @settings.turn_time
   game = @started_game()
   if game.is_over() { return @announce(edit mail, report.results(game, @names())) }
-  for client in @clients() { mail.tell(client, @screen_for(game, client)) }
+  for client in @clients() { @show_board(edit mail, game, client) }
 }
 
 // ## Telling
 
 pub fn Site.look(self, edit mail: Mail, client: ClientId) {
-  mail.tell(client, @screen_for(@game else fail Refusal.not_started, client))
+  @show_board(edit mail, @game else fail Refusal.not_started, client)
 }
 
-fn Site.screen_for(self, game: Game, client: ClientId) -> Text {
+fn Site.show_board(self, edit mail: Mail, game: Game, client: ClientId) {
+  // A seat's board is addressed only to the connection that has the seat.
+  claim before screen.board(shown, _) { shown == View(game, @seat_of(client)) }
+  claim before Mail.tell(_, receiver, _) { receiver == client }
+
   seat = @seat_of(client)
   prompt = if seat != game.to_move() {
     "Waiting for {@players[game.to_move()].name}."
@@ -290,7 +297,8 @@ fn Site.screen_for(self, game: Game, client: ClientId) -> Text {
   board = screen.board(View(game, seat), @names())
   deadline = @deadline else panic("every turn has a deadline")
   seconds = max((deadline - Clock.monotonic()).ms().ceil_div(1000), 0)
-  "\nTurn {game.turns_played + 1} of {shift_length}, {seconds}s left\n{board}\n{prompt}"
+  heading = "Turn {game.turns_played + 1} of {shift_length}, {seconds}s left"
+  mail.tell(client, "\n{heading}\n{board}\n{prompt}")
 }
 
 fn Site.announce(self, edit mail: Mail, text: Str) {
