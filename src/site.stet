@@ -3,7 +3,7 @@ import codec
 import random
 import rate_limit { Bucket, BucketLimit }
 import sha256
-import ./bank { Seat, max_players }
+import ./bank { Seat, honors, max_players }
 import ./command { Name }
 import ./foreman
 import ./game { Game, Move, shift_length }
@@ -71,6 +71,16 @@ pub type Site {
     if (old self).is_on_the_clock() { @is_on_the_clock() }
   }
 
+  // The game isn't swapped for another, which could pay a bounty again.
+  claim every pub method {
+    if old @game is some(before) { @game is some(after) and follows(before, after) }
+  }
+
+  // Once a turn has ended, the foreman plays on only for those who are gone.
+  claim every pub method {
+    every turn in old @turns_played() + 1..@turns_played() { @is_gone_on(turn) }
+  }
+
   // There's no other way to take a turn.
   claim every pub method except [start, play, leave, end_turn_if_overdue] { @game == old @game }
 
@@ -90,6 +100,16 @@ spec fn Site.is_on_the_clock(self) -> Bool {
       if game.is_turn_of(seat) { player.presence is not :gone }
     }
   }
+}
+
+spec fn follows(before: Game, after: Game) -> Bool {
+  after.hill.terrain == before.hill.terrain
+    and after.holes == before.holes
+    and honors(before.bank.bounties, after.bank.bounties)
+}
+
+spec fn Site.is_gone_on(self, turn: Int) -> Bool {
+  @game is some(game) and @players.get(turn % game.holes.size)?.presence is some(:gone)
 }
 
 pub fn Site.new(name: Name, settings: Settings) -> Site {
@@ -208,6 +228,12 @@ fn Site.begin_shift(edit self, edit mail: Mail, take game: Game) {
 pub fn Site.play(edit self, edit mail: Mail, client: ClientId, move: Move) {
   claim succeeds == (old @game is some(game) and game.allows(old @seat_of(client), move))
   claim if succeeds { @turns_played() > old @turns_played() }
+  claim before Game.play(game, mover, played) {
+    if not Game.play called {
+      old @game == game and mover == old @seat_of(client) and played == move
+    }
+  }
+
   claim if fails { self == old self and mail == old mail }
 
   @make_move(edit mail, @seat_of(client), move)
@@ -265,6 +291,9 @@ fn Site.stand_in(edit self, edit mail: Mail) {
 // Moves on to a player who is worth waiting for, and shows everyone the position or the results.
 fn Site.begin_turn(edit self, edit mail: Mail) {
   while not @started_game().is_over() and @players[@started_game().to_move()].presence is :gone {
+    invariant if old @game is some(before) { @game is some(after) and follows(before, after) }
+    invariant every turn in old @turns_played()..@turns_played() { @is_gone_on(turn) }
+
     @stand_in(edit mail)
   }
 
