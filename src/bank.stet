@@ -57,10 +57,38 @@ pub type Bank {
   claim every bounty in @bounties { bounty.status != :paid(bounty.sponsor) }
   claim every method { honors(old @bounties, @bounties) }
 
+pub spec fn Bank.has_only_seats_below(self, players: Int) -> Bool {
+  every bounty in @bounties {
+    bounty.sponsor < players and if bounty.status is :paid(payee) { payee < players }
+  }
+}
+
+// Nobody has gained or lost more than this by digging, or is deeper in debt.
+pub spec fn Bank.is_within(self, limit: Int) -> Bool {
+  every seat in 0..max_players { -limit <= @mined[seat] <= limit and -limit <= @cash[seat] }
+}
+
+// Bounties only move money, so a limit on digging and on debts keeps every sum far from overflow.
+pub proof fn sums_are_small(bank: Bank) {
+  require bank.is_within(1_000_000)
+  claim every seat in 0..max_players { bank.cash[seat] <= 10_000_000 }
+  claim every bounty in bank.bounties { bounty.set_aside() <= 10_000_000 }
+
+  spec set_aside = bank.bounties.sum(bounty => bounty.set_aside())
+  prove set_aside >= 0
+  prove every bounty in bank.bounties { bounty.set_aside() <= set_aside }
+  prove bank.mined.sum() <= 4_000_000
+  prove bank.cash.sum() == bank.cash[0] + bank.cash[1] + bank.cash[2] + bank.cash[3]
+}
+
 pub fn Bank.new() -> Bank { Bank {} }
 
 // Pays a digger for ore, or charges them for hauling anything else.
 pub fn Bank.book(edit self, digger: Seat, material: Material) {
+  proved require @is_within(1_000_000)
+  claim never panics
+
+  proof sums_are_small(self)
   @cash[digger] += material.value
   @mined[digger] += material.value
 }
@@ -77,12 +105,17 @@ pub fn Bank.offer(edit self, sponsor: Seat, coins: Coins, blocks: [Block]) {
 
 // Settles the bounties whose last block `digger` has just taken.
 pub fn Bank.settle_cleared(edit self, floor: Profile, digger: Seat) {
+  proved require @is_within(1_000_000)
+  claim never panics
+  claim every seat in 0..max_players { @cash[seat] >= old @cash[seat] }
   claim @mined == old @mined and @bounties.size == old @bounties.size
   claim every number, bounty in old @bounties {
     @bounties[number] == Bounty { ..bounty, status: bounty.status_after(floor, digger) }
   }
 
   for number in 0..@bounties.size {
+    invariant @mined == old @mined
+      and every seat in 0..max_players { @cash[seat] >= old @cash[seat] }
     invariant every at, was in old @bounties {
       @bounties[at]
         == if at < number { Bounty { ..was, status: was.status_after(floor, digger) } } else { was }
@@ -96,6 +129,9 @@ pub fn Bank.settle_cleared(edit self, floor: Profile, digger: Seat) {
 
 // Gives each open bounty back to its sponsor.
 pub fn Bank.return_unclaimed(edit self) {
+  proved require @is_within(1_000_000)
+  claim never panics
+  claim every seat in 0..max_players { @cash[seat] >= old @cash[seat] }
   claim @mined == old @mined and @bounties.size == old @bounties.size
   claim every number, bounty in old @bounties {
     @bounties[number]
@@ -103,6 +139,8 @@ pub fn Bank.return_unclaimed(edit self) {
   }
 
   for number in 0..@bounties.size {
+    invariant @mined == old @mined
+      and every seat in 0..max_players { @cash[seat] >= old @cash[seat] }
     invariant every at, was in old @bounties {
       @bounties[at]
         == if at < number and was.status is :open {
@@ -118,8 +156,11 @@ pub fn Bank.return_unclaimed(edit self) {
 
 // This is the only way out for money that's been set aside.
 fn Bank.release(edit self, number: Size, to: Seat) {
+  proved require @is_within(1_000_000)
+  claim never panics
   proved require number < @bounties.size and @bounties[number].status is :open
 
+  proof sums_are_small(self)
   edit bounty = @bounties[number]
   bounty.status = if to == bounty.sponsor { :returned } else { :paid(to) }
   @cash[to] += bounty.coins

@@ -12,6 +12,7 @@ import ./hill {
 type Prospects = [Int; max_height + 1]
 
 pub fn find(terrain: Terrain) -> Profile {
+  claim never panics
   claim is_safe_pit(terrain, result)
   claim every other: Profile {
     if is_safe_pit(terrain, other) { pit_value(terrain, other) <= pit_value(terrain, result) }
@@ -50,6 +51,7 @@ pub fn find(terrain: Terrain) -> Profile {
 fn prospects_of(terrain: Terrain, column: Column, next: Prospects?) -> Prospects {
   proved require (next is none) == (column == width - 1)
   proved require if next is some(known) { are_exact(terrain, column + 1, known) }
+  claim never panics
   claim are_exact(terrain, column, result)
 
   var prospects: Prospects = [0; max_height + 1]

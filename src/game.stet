@@ -44,6 +44,12 @@ pub type Game {
     }
   }
 
+  // Only the crew offer and collect bounties.
+  claim @bank.has_only_seats_below(@holes.size)
+
+  // No block gains or costs more than gold is worth.
+  claim @bank.is_within(24 * @hill.blocks_dug())
+
   claim every method { honors(old @bank.bounties, @bank.bounties) }
 
 pub fn Game.new(terrain: Terrain, holes: Holes) -> Game {
@@ -67,6 +73,7 @@ pub fn Game.is_over(self) -> Bool {
 }
 
 pub fn Game.play(edit self, seat: Seat, move: Move) {
+  claim never panics
   claim succeeds == (old self).allows(seat, move)
   claim if succeeds { @turns_played == old @turns_played + 1 } else { self == old self }
   claim @hill.terrain == old @hill.terrain and @holes == old @holes
@@ -159,6 +166,9 @@ pub fn Game.play(edit self, seat: Seat, move: Move) {
 }
 
 fn Game.dig(edit self, seat: Seat, bite: Bite) {
+  proved require seat < @holes.size
+  claim never panics
+
   if not bite.is_in_one_piece() { fail Refusal.blocks_apart }
 
   // Work on copies, since the second block may be refused after the first is gone.
@@ -174,6 +184,8 @@ fn Game.dig(edit self, seat: Seat, bite: Bite) {
 }
 
 fn Game.offer(edit self, seat: Seat, coins: Coins, blocks: [Block]) {
+  proved require seat < @holes.size
+
   // Unclaimed money comes back, so without this rule everyone could wait for free, and nobody dig.
   if @must_dig[seat] { fail Refusal.must_dig }
   if blocks.is_empty() or not blocks.all(block => stands(@hill.floor, block)) {

@@ -42,6 +42,7 @@ pub spec fn is_safe_pit(terrain: Terrain, floor: Profile) -> Bool {
 pub fn column_value(terrain: Terrain, column: Column, floor: Height) -> Int {
   claim result
     == range_list(floor, terrain.surface[column]).sum(row => terrain.ground[column][row].value)
+  claim -3 * max_height <= result <= 24 * max_height
 
   top = terrain.surface[column]
   if floor >= top { return 0 }
@@ -51,6 +52,7 @@ pub fn column_value(terrain: Terrain, column: Column, floor: Height) -> Int {
 // The net value of all the blocks that a pit takes.
 pub fn pit_value(terrain: Terrain, floor: Profile) -> Int {
   claim result == range_list(0, width).sum(column => column_value(terrain, column, floor[column]))
+  claim -200 * width <= result <= 200 * width
 
   var total = 0
   for column in 0..width { total += column_value(terrain, column, floor[column]) }
@@ -61,6 +63,12 @@ pub type Hill { pub readonly terrain: Terrain, pub readonly floor: Profile }
   claim is_safe_pit(@terrain, @floor)
 
 pub fn Hill.new(terrain: Terrain) -> Hill { Hill { terrain, floor: terrain.surface } }
+
+pub spec fn Hill.blocks_dug(self) -> Int {
+  claim result <= width * max_height
+
+  @terrain.surface.sum() - @floor.sum()
+}
 
 // A ledge is a block that the slope rule lets someone take now.
 pub fn is_ledge(floor: Profile, block: Block) -> Bool {
@@ -98,6 +106,7 @@ pub fn Hill.dig(edit self, block: Block) -> Material {
     }
   }
 
+  claim if succeeds { @blocks_dug() == (old self).blocks_dug() + 1 }
   claim if succeeds { result == @terrain.material(block) }
   claim if succeeds {
     pit_value(@terrain, @floor) == pit_value(@terrain, old @floor) + result.value

@@ -42,7 +42,7 @@ spec fn agree_on(one: Game, other: Game, block: Block) -> Bool {
 }
 
 pub proof fn a_board_gives_nothing_away(one: Game, other: Game, viewer: Seat, names: List<Text>) {
-  require look_alike(one, other, viewer)
+  require look_alike(one, other, viewer), names.size == one.holes.size
   claim screen.board(View(one, viewer), names) == screen.board(View(other, viewer), names)
 
   same_blocks_make_the_same_map(View(one, viewer), View(other, viewer))

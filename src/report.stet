@@ -1,5 +1,5 @@
 // What the whole crew is told: each move as it's made, and the results at the end.
-import ./bank { Bank, Seat, stake }
+import ./bank { Bank, Seat, stake, sums_are_small }
 import ./best_pit
 import ./block { Block, Material }
 import ./game { Game, Move }
@@ -8,6 +8,9 @@ import ./screen { describe, signed }
 
 // Tells of a move and the bounties that it settled. `names` has the players' names, by seat.
 pub fn of_move(before: Game, move: Move, after: Game, names: [Text]) -> Text {
+  require names.size == before.holes.size, names.size == after.holes.size
+  claim never panics
+
   mover = names[before.to_move()]
   var lines: List<Text> = ["* {mover} {deed(move, before.hill.terrain)}."]
   lines.append(settlements(before.bank, after.bank, names))
@@ -46,6 +49,8 @@ fn settlements(before: Bank, after: Bank, names: [Text]) -> List<Text> {
 // Lays the whole hill open, and sets the crew's pit beside the best one.
 pub fn results(game: Game, names: [Text]) -> Text {
   proved require not game.has_turns_left()
+  require names.size == game.holes.size
+  claim never panics
 
   // It draws the crew's pit, and then a safe one that no safe pit beats.
   claim pit.calls.size == 2
@@ -92,8 +97,13 @@ fn pit(title: Str, terrain: Terrain, floor: Profile) -> Text {
 }
 
 fn standings(game: Game, names: [Text]) -> Text {
+  require names.size == game.holes.size
+  claim never panics
+
   bank = game.bank
+  proof sums_are_small(bank)
   seats = List.filled_by(names.size, seat => Seat(seat)).sorted_by(seat => -bank.cash[seat])
+  prove every seat in seats { seat < names.size }
   var lines = seats.map(seat => {
     from_bounties = bank.cash[seat] - stake - bank.mined[seat]
     sources = "digging {signed(bank.mined[seat])}, bounties {signed(from_bounties)}"

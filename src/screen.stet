@@ -1,5 +1,5 @@
 // Draws the hill and the books as plain text, for a terminal of 80 columns.
-import ./bank { Bank, Bounty }
+import ./bank { Bank, Bounty, max_players }
 import ./block { Block, Material, column_letter, max_height, width }
 import ./geology
 import ./hill { stands }
@@ -45,6 +45,9 @@ pub fn grid(cell: fn(Block) -> Text) -> Text {
 
 // `names` has the players' names, by seat.
 pub fn board(view: View, names: [Text]) -> Text {
+  proved require names.size <= max_players, view.bank.has_only_seats_below(names.size)
+  claim never panics
+
   reach = ledges_in_reach(view.floor, view.wheel)
   holes = view.holes.map(column => "{column_letter(column)}").join(" ")
   var lines: List<Text> = [

@@ -51,6 +51,8 @@ pub type Site {
   game: Game? = none,
   deadline: MonotonicTime? = none,  // for the current turn
 }
+  claim if @game is some(game) { game.holes.size == @players.size } else { @deadline is none }
+
   // Nothing that anyone does moves the deadline or changes the game, unless it ends the turn.
   claim every pub method {
     if old @game is some(before) and before.has_turns_left() {
@@ -135,7 +137,12 @@ fn Site.seat_of(self, client: ClientId) -> Seat {
     else panic("the hall passes on only a site's own clients")
 }
 
-fn Site.started_game(self) -> read Game { @game else panic("there are no turns before the start") }
+fn Site.started_game(self) -> read Game {
+  proved require @game is not none
+  claim never panics
+
+  @game else panic("there are no turns before the start")
+}
 
 // ## Coming and going
 
@@ -214,6 +221,8 @@ pub fn Site.start(edit self, edit mail: Mail) {
 }
 
 fn Site.begin_shift(edit self, edit mail: Mail, take game: Game) {
+  require game.holes.size == @players.size
+
   @game = game
   @announce(edit mail, "* The shift begins. The order is {@names().join(", ")}.")
   @announce(edit mail, help.legend())
@@ -241,6 +250,8 @@ pub fn Site.play(edit self, edit mail: Mail, client: ClientId, move: Move) {
 }
 
 fn Site.make_move(edit self, edit mail: Mail, seat: Seat, move: Move) {
+  claim never panics
+
   before = @game else fail Refusal.not_started
   var after = before
   after.play(seat, move)
@@ -254,6 +265,7 @@ pub fn Site.is_overdue(self, now: MonotonicTime) -> Bool {
 
 pub fn Site.end_turn_if_overdue(edit self, edit mail: Mail, now: MonotonicTime) {
   require not @is_finished()
+  claim never panics  // Its change would be undone, and the game stuck on this turn.
   claim if old @deadline is some(deadline) and now >= deadline {
     @turns_played() > old @turns_played()
   } else {
@@ -281,6 +293,7 @@ fn Site.stand_in(edit self, edit mail: Mail) {
 
   // If the foreman's move were refused, the game would be stuck on this turn.
   claim Site.make_move never failed
+  claim never panics
 
   seat = @started_game().to_move()
   @announce(edit mail, "* The foreman takes {@players[seat].name}'s turn.")
@@ -290,6 +303,9 @@ fn Site.stand_in(edit self, edit mail: Mail) {
 
 // Moves on to a player who is worth waiting for, and shows everyone the position or the results.
 fn Site.begin_turn(edit self, edit mail: Mail) {
+  require @game is not none
+  claim never panics
+
   while not @started_game().is_over() and @players[@started_game().to_move()].presence is :gone {
     invariant if old @game is some(before) { @game is some(after) and follows(before, after) }
     invariant every turn in old @turns_played()..@turns_played() { @is_gone_on(turn) }
@@ -310,6 +326,10 @@ pub fn Site.look(self, edit mail: Mail, client: ClientId) {
 }
 
 fn Site.show_board(self, edit mail: Mail, game: Game, client: ClientId) {
+  require game.holes.size == @players.size, @deadline is not none
+  require @players.any(player => player.presence == :here(client))
+  claim never panics
+
   // A seat's board is addressed only to the connection that has the seat.
   claim before screen.board(shown, _) { shown == View(game, @seat_of(client)) }
   claim before Mail.tell(_, receiver, _) { receiver == client }

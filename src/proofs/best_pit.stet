@@ -5,6 +5,7 @@ part of best_pit
 // The most that a column and those to its right can earn, if its floor is at `height`.
 spec fn most(terrain: Terrain, column: Column, height: Height) -> Int {
   decreases width - column
+  claim -200 * (width - column) <= result <= 200 * (width - column)
 
   own = column_value(terrain, column, height)
   if column == width - 1 { return own }
