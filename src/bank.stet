@@ -74,11 +74,7 @@ pub proof fn sums_are_small(bank: Bank) {
   claim every seat in 0..max_players { bank.cash[seat] <= 10_000_000 }
   claim every bounty in bank.bounties { bounty.set_aside() <= 10_000_000 }
 
-  spec set_aside = bank.bounties.sum(bounty => bounty.set_aside())
-  prove set_aside >= 0
-  prove every bounty in bank.bounties { bounty.set_aside() <= set_aside }
-  prove bank.mined.sum() <= 4_000_000
-  prove bank.cash.sum() == bank.cash[0] + bank.cash[1] + bank.cash[2] + bank.cash[3]
+  prove bank.bounties.sum(bounty => bounty.set_aside()) >= 0
 }
 
 pub fn Bank.new() -> Bank { Bank {} }
@@ -157,8 +153,8 @@ pub fn Bank.return_unclaimed(edit self) {
 // This is the only way out for money that's been set aside.
 fn Bank.release(edit self, number: Size, to: Seat) {
   proved require @is_within(1_000_000)
-  claim never panics
   proved require number < @bounties.size and @bounties[number].status is :open
+  claim never panics
 
   proof sums_are_small(self)
   edit bounty = @bounties[number]

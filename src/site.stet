@@ -246,6 +246,7 @@ pub fn Site.play(edit self, edit mail: Mail, client: ClientId, move: Move) {
   claim if fails { self == old self and mail == old mail }
 
   @make_move(edit mail, @seat_of(client), move)
+  prove @turns_played() == old @turns_played() + 1  // Without this, the search is a long one.
   @begin_turn(edit mail)
 }
 
@@ -305,6 +306,7 @@ fn Site.stand_in(edit self, edit mail: Mail) {
 fn Site.begin_turn(edit self, edit mail: Mail) {
   require @game is not none
   claim never panics
+  claim @turns_played() >= old @turns_played()
 
   while not @started_game().is_over() and @players[@started_game().to_move()].presence is :gone {
     invariant if old @game is some(before) { @game is some(after) and follows(before, after) }
