@@ -160,8 +160,11 @@ pub fn Site.join(edit self, edit mail: Mail, client: ClientId, name: Name) {
 // Returns the client that had the seat until now, if any. A player often knows that their old
 // connection is dead before the server does.
 pub fn Site.rejoin(edit self, edit mail: Mail, client: ClientId, key: Str) -> ClientId? {
-  // A seat changes hands only for its own key.
+  // A seat changes hands only for its own key, and then goes to whoever gave it.
   claim every seat, was in old @players { @players[seat] == was or was.key == key }
+  claim if succeeds {
+    any player in @players { player.key == key and player.presence == :here(client) }
+  }
 
   seat = @players.find_where(player => sha256.constant_time_eq(player.key, key))
     else fail Refusal.wrong_key
@@ -194,6 +197,13 @@ pub fn Site.leave(edit self, edit mail: Mail, client: ClientId) {
   // Leaving doesn't cost another player their turn.
   claim if old @game is some(game) and not game.is_turn_of(old @seat_of(client)) {
     @game == old @game
+  }
+
+  // It gives up the leaver's seat, and no other.
+  claim if old @game is not none {
+    every seat, was in old @players {
+      @players[seat].presence == if seat == old @seat_of(client) { :gone } else { was.presence }
+    }
   }
 
   seat = @seat_of(client)
