@@ -114,3 +114,47 @@ test "however others come and go, a player hears a trickle and can get back in" 
     }
   }
 }
+
+// A site's proofs take both of these for granted.
+test "the hall and its sites agree on who is where, and no finished site stays open" (seed: Int) {
+  var rng = random.new(seed)
+  var clients = List.filled_by(6, _ => connect())
+  for _ in 0..200 {
+    edit client = clients[rng.below(clients.size)]
+    act_at_random(edit rng, edit client)
+
+    sites = open_sites().filter_map(name => find_site(name).map(site => (name, site)))
+    expect not sites.any(((_, site)) => site.is_finished())
+    expect sites.all(((_, site)) => site.clients().all(seated => clients.has(seated)))
+    for other in clients {
+      seats = sites.flat_map(
+        ((name, site)) => List.filled(site.clients().count(seated => seated == other), name)
+      )
+      listed = shared_state.read(Shared, hall => copy hall.clients.at(other).site)
+      expect seats.size <= 1 and seats.first() == listed
+    }
+  }
+}
+
+fn act_at_random(edit rng: random.Rng, edit client: ClientId) {
+  name: Name = "site{rng.below(2)}"
+  key = if find_site(name) is some(site) { key_of(site, rng.below(3)) } else { none }
+  command: Command = match rng.below(10) {
+    0..=2 => :join(name, "p{rng.below(5)}")
+    3..=4 => :rejoin(name, key else "guess")
+    5 => :start
+    6..=7 => :leave
+    8 => {
+      hang_up([client])
+      client = connect()
+      return
+    }
+    else => {
+      _ = tasks.sleep(2m)
+      for open in open_sites() { end_overdue_turn(open) }
+      return
+    }
+  }
+
+  run(client, command) catch _ {}
+}
