@@ -328,12 +328,15 @@ fn Site.begin_turn(edit self, edit mail: Mail) {
   @deadline = Clock.monotonic() + @settings.turn_time
   game = @started_game()
   if game.is_over() { return @announce(edit mail, report.results(game, @names())) }
+
+  // allow(slow-guard): a site has at most four players
   for client in @clients() { @show_board(edit mail, game, client) }
 }
 
 // ## Telling
 
 pub fn Site.look(self, edit mail: Mail, client: ClientId) {
+  // allow(slow-guard): a site has at most four players
   @show_board(edit mail, @game else fail Refusal.not_started, client)
 }
 
