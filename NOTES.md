@@ -4,12 +4,21 @@
 SPEC.md is a short brief. These are the readings that the program takes.
 - **Does "the pit they could have dug" count the turns and the wheel's reach?** No. It is the best
   of all pits that obey the slope rule, as the brief's last rule says, so a crew can't always match it.
+  That's rare. Of seeds 0 to 199,999, nine have a best pit that the turns or the reach rule out, such
+  as 81618, whose pit has 74 blocks. Eight more have one of under 18 blocks, which is fewer than two or
+  three players have to dig. The alternative is to search each new hill, and deal again if so.
 - **Who earns a bounty on several blocks?** Whoever takes the last of them gets all of it, since a
   bounty is paid once. If that is its sponsor, the money just goes back.
 - **Which blocks does a block hold up?** The hill is a cross-section, so three: the one above it, and
   the one on each side of that.
 - **When does a game end?** After a fixed number of turns, or when no block is left.
 - **Do games outlive the server?** No. Nothing is saved.
+- **Should the results be kept for a player who is away at the end?** They aren't. Keeping them would
+  mean holding finished sites, and their keys, for a while.
+- **Is the server meant for the open Internet?** It takes its players to be mostly friendly. A stranger
+  who guesses a site's name can join it and start it, and keys travel in plain text. Someone who
+  abandons 2,000 games, which takes seconds, can push out a game whose players are all cut off. The
+  alternatives are invitations, TLS, and a limit on each address's sites.
 
 ## Rules that must always hold
 1. Nobody takes a block until all the blocks that it holds up are gone.
@@ -46,4 +55,6 @@ SPEC.md is a short brief. These are the readings that the program takes.
 - After a burst of 30, a site takes one `join` a second, and each seat one `rejoin` a second. Any more
   are refused, and the connection stays open.
 - The server holds 2,000 connections and 2,000 sites. A new site past that replaces the deserted game
-  with the fewest turns played.
+  with the fewest turns played. A new connection past that replaces one that hasn't sent a line yet,
+  usually after five seconds, or else is turned away. Once the server is three quarters full, one
+  Internet address can't add to its connections if it has half of the 2,000.

@@ -78,23 +78,30 @@ For every hill and every sequence of moves:
   others drilled. Your board is the same in both, and so are the foreman's choice and the refusal of
   anyone's move. A move and its report show nothing more than the blocks that it takes or lays bare
   (src/privacy.stet). The map that your board is drawn from is true (src/view.stet), and the results
-  are drawn only once the game is over (src/report.stet). That you're sent your own board, and that
-  no other message gives away ground, holes or a key, is only tested: src/privacy.tests compares all
-  that the hall sends to a player or an outsider in two such games. Neither covers how long a reply
-  takes, or what could be guessed from how hills are made.
+  are drawn only once the game is over (src/report.stet). Your board is addressed only to the
+  connection that has your seat, and `rejoin` hands a seat over only for its key (src/site.stet).
+  That mail reaches its address, and that no other message gives away ground, holes or a key, is only
+  tested: src/privacy.tests compares all that the hall sends to a player or an outsider in two such
+  games. Neither covers how long a reply takes, or what could be guessed from how hills are made.
 - **The clock.** Each turn gets one turn's time, and nothing that happens at a site moves the
   deadline while that turn lasts. A site that's checked after its deadline ends the turn, and it
   never waits for a player whom it counts as gone. The foreman picks the most valuable block in
-  reach, and is never refused (src/site.stet, src/foreman.stet). That the hall checks every site
-  each second, who counts as gone, and that the foreman takes no turns beyond those, are only tested
-  (src/turn_clock.tests).
+  reach, and is never refused. Once a turn has ended, it plays on only for those who are gone. You
+  count as gone only if you've left, or have been cut off for a whole turn's time (src/site.stet,
+  src/foreman.stet). That the hall checks every site each second, and that a player who stays away
+  is given up on, are only tested (src/turn_clock.tests).
+- **Panics.** Applying a move to a game never panics. Nor does a site as it ends an overdue turn and
+  draws the boards or the results (src/game.stet, src/site.stet).
 
-The proofs take the blocks' values, `holds_up`, `stands` and `Terrain.material` as definitions.
+The proofs take the blocks' values, `holds_up`, `stands` and `Terrain.material` as definitions. They
+assume that the hall hands a site only its own players, and closes it once it's finished, which is
+only tested (src/hall.tests).
 
-Also only tested are reading commands, drawing boards, delivering text, keys and rejoining, a
-connection's limits, making hills, and that the best pit is the smallest of its value. It isn't
-proved that nothing panics. A panic undoes its command and ends only that connection, but one that
-kept happening as the clock ended a turn would leave that game waiting.
+It's proved that every line goes through its connection's pacing (src/talk.stet). The pace itself,
+and the other limits on connections, joins and rejoins, are only tested. So are reading commands,
+drawing boards, delivering text, making keys, that the right key is accepted, making hills, and that
+the best pit is the smallest of its value. It isn't proved that nothing else panics. A panic undoes
+its command and ends only that connection.
 
 ## Where the rest is
 In src/, talk.stet serves one connection, command.stet parses its lines, and hall.stet has what the
