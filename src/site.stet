@@ -317,6 +317,7 @@ fn Site.begin_turn(edit self, edit mail: Mail) {
   require @game is not none
   claim never panics
   claim @turns_played() >= old @turns_played()
+  claim @is_on_the_clock()
 
   while not @started_game().is_over() and @players[@started_game().to_move()].presence is :gone {
     invariant if old @game is some(before) { @game is some(after) and follows(before, after) }
