@@ -1,10 +1,12 @@
-// What one player may know of a game. Their screen is drawn from this alone.
+// What one player may know of a game. Their screen is drawn from this alone, and a computer player
+// is given nothing else.
 import ./bank { Bank, Seat }
 import ./block { Block, Column, Material, max_height, width }
 import ./game { Game }
 import ./hill { Profile }
 
 pub data View {
+  seat: Seat,  // the viewer's
   surface: Profile,
   floor: Profile,
   known: [[Material?; max_height]; width],
@@ -30,6 +32,7 @@ pub fn View.new(game: Game, seat: Seat) -> View {
 
   claim result.surface == game.hill.terrain.surface and result.floor == game.hill.floor
   claim result.holes == game.holes[seat] and result.wheel == game.wheel and result.bank == game.bank
+  claim result.seat == seat
 
   holes = game.holes[seat]
   var known: [[Material?; max_height]; width] = [[none; max_height]; width]
@@ -39,6 +42,7 @@ pub fn View.new(game: Game, seat: Seat) -> View {
   }
 
   View {
+    seat,
     surface: game.hill.terrain.surface,
     floor: game.hill.floor,
     known,

@@ -78,3 +78,28 @@ pub fn Bite.is_in_one_piece(self) -> Bool {
   second = @second else return true
   (second.column - @first.column).abs() <= 1 and (second.level - @first.level).abs() <= 1
 }
+
+// Every bite that the wheel can take, from left to right by its first block and then its second.
+// Those of one block come first.
+pub fn bites_in_reach(floor: Profile, wheel: Column) -> List<Bite> {
+  ledges = ledges_in_reach(floor, wheel)
+  var bites = ledges.map(first => Bite { first })
+  for first in ledges {
+    bared = floor_after(floor, Bite { first })
+    for column in max(first.column - 1, 0)..min(first.column + 2, width) {
+      if bared[column] == 0 { continue }
+      second = Block { column, level: bared[column] }
+      bite = Bite { first, second }
+      if is_ledge(bared, second) and bite.is_in_one_piece() { bites.push(bite) }
+    }
+  }
+
+  bites
+}
+
+pub fn floor_after(floor: Profile, bite: Bite) -> Profile {
+  var after = floor
+  after[bite.first.column] = bite.first.level - 1
+  if bite.second is some(second) { after[second.column] = second.level - 1 }
+  after
+}
