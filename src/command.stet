@@ -1,6 +1,7 @@
 // The lines that a player can type.
 import ./bank { Coins }
 import ./block { Block }
+import ./computer { Grade }
 import ./game { Move }
 import ./refusal { Refusal }
 import ./wheel { Bite }
@@ -12,6 +13,7 @@ pub type Name = Text
 pub type Command =
   | join(site: Name, name: Name)
   | rejoin(site: Name, key: Text)
+  | hire(Name, Grade)
   | start
   | play(Move)
   | look
@@ -26,6 +28,10 @@ pub fn parse(line: [u8]) -> Command {
   match words {
     ["join", site, name] => :join(parse_name(site), parse_name(name))
     ["rejoin", site, key] => :rejoin(parse_name(site), key)
+    ["hire", name, word] => {
+      grade = Grade.from_name(word) else fail Refusal.hire_usage
+      :hire(parse_name(name), grade)
+    }
     ["start"] => :start
     ["dig", first] => :play(:dig(Bite { first: parse_block(first) }))
     ["dig", first, second] => {
@@ -37,6 +43,7 @@ pub fn parse(line: [u8]) -> Command {
     ["help"] => :help
     ["quit"] => :quit
     ["join", ..] => fail Refusal.join_usage
+    ["hire", ..] => fail Refusal.hire_usage
     ["dig", ..] => fail Refusal.dig_usage
     ["offer", ..] => fail Refusal.offer_usage
     else => fail Refusal.unknown_command

@@ -25,3 +25,10 @@ test "a bite names one block or two" {
   expect parse("dig a1 b1") is :play(:dig(Bite { second: some(_), .. }))
   expect parse(each("dig", "dig a1 b1 c1")) fails :dig_usage
 }
+
+test "a hire gives a name and a grade" {
+  expect parse("HIRE Rex Rookie") == :hire("rex", :rookie)
+  expect parse("hire r:x rookie") fails :bad_name
+  line = each("hire", "hire vi", "hire rookie", "hire vi expert", "hire r:x x", "hire vi rookie 2")
+  expect parse(line) fails :hire_usage
+}

@@ -101,6 +101,9 @@ pub fn Hall.run(edit self, edit mail: Mail, client: ClientId, command: Command) 
       edit site = @sites.get_to_edit(name) else fail Refusal.wrong_key
       if site.rejoin(edit mail, client, key) is some(displaced) { @unseat(displaced) }
     }
+    :hire(name, grade) => {
+      @update_site(@site_of(client), site => site.hire(edit mail, client, name, grade))
+    }
     :start => @update_site(@site_of(client), site => site.start(edit mail))
     :play(move) => @update_site(@site_of(client), site => site.play(edit mail, client, move))
     :look => @sites.at(@site_of(client)).look(edit mail, client)

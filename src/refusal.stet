@@ -3,6 +3,7 @@
 pub table Refusal | message: Str {
   unknown_command | "that isn't a command. Type help for a list"
   join_usage      | "name a site and yourself, as in: join quarry ann"
+  hire_usage      | "give a name and rookie or veteran, as in: hire rex rookie"
   dig_usage       | "name one block or two, as in: dig f6 g5"
   offer_usage     | "give the coins and then the blocks, as in: offer 4 f6 g6"
   bad_name        | "a name is 1 to 16 letters and digits"

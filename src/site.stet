@@ -5,6 +5,7 @@ import rate_limit { Bucket, BucketLimit }
 import sha256
 import ./bank { Seat, honors, max_players }
 import ./command { Name }
+import ./computer { Grade }
 import ./foreman
 import ./game { Game, Move, shift_length }
 import ./geology
@@ -18,8 +19,9 @@ import ./view { View }
 // With a seed, every game is dealt the same hill.
 pub data Settings { seed: Int?, turn_time: Duration }
 
-// The game waits one turn's time for a player who is away, and not at all for one who is gone.
-type Presence = here(ClientId) | away(since: MonotonicTime) | gone
+// The game waits one turn's time for a player who is away, and not at all for one who is gone. A
+// computer player has no connection, and moves at once.
+type Presence = here(ClientId) | away(since: MonotonicTime) | gone | computer(Grade)
 
 // The crew hears of each arrival and departure, so a flood of them would fill a player's outbox. A
 // connection's own pace can't prevent that, since anyone can open another.
@@ -33,7 +35,7 @@ fn count_arrival(edit allowance: Bucket) {
 
 data Player {
   name: Name,
-  key: Text,  // Whoever has it can take the seat.
+  key: Text?,  // Whoever has it can take the seat. A computer player has none.
   presence: Presence,
   rejoins: Bucket,  // Each seat has its own, or one player could keep another out.
 }
@@ -41,6 +43,8 @@ data Player {
 fn Player.client(self) -> ClientId? {
   if @presence is :here(client) { client } else { none }
 }
+
+fn Player.is_waited_for(self) -> Bool { @presence is :here(_) | :away(_) }
 
 // A player's seat is their place in `players`, which doesn't change once there's a game.
 pub type Site {
@@ -78,9 +82,9 @@ pub type Site {
     if old @game is some(before) { @game is some(after) and follows(before, after) }
   }
 
-  // Once a turn has ended, the foreman plays on only for those who are gone.
+  // Once a turn has ended, play goes on by itself only for computer players and those who are gone.
   claim every pub method {
-    every turn in old @turns_played() + 1..@turns_played() { @is_gone_on(turn) }
+    every turn in old @turns_played() + 1..@turns_played() { @is_unattended_on(turn) }
   }
 
   // There's no other way to take a turn.
@@ -95,13 +99,18 @@ pub type Site {
     }
   }
 
-// A game in progress has a deadline, and isn't waiting for a player who is gone.
+// A game in progress has a deadline. Unless the site is closing, it's waiting for a person who
+// isn't gone, and never for a computer player.
 spec fn Site.is_on_the_clock(self) -> Bool {
   if @game is some(game) and game.has_turns_left() {
     @deadline is not none and every seat, player in @players {
-      if game.is_turn_of(seat) { player.presence is not :gone }
+      if game.is_turn_of(seat) and @has_a_person() { player.presence is :here(_) | :away(_) }
     }
   }
+}
+
+spec fn Site.has_a_person(self) -> Bool {
+  any player in @players { player.presence is :here(_) | :away(_) }
 }
 
 spec fn follows(before: Game, after: Game) -> Bool {
@@ -110,8 +119,9 @@ spec fn follows(before: Game, after: Game) -> Bool {
     and honors(before.bank.bounties, after.bank.bounties)
 }
 
-spec fn Site.is_gone_on(self, turn: Int) -> Bool {
-  @game is some(game) and @players.get(turn % game.holes.size)?.presence is some(:gone)
+spec fn Site.is_unattended_on(self, turn: Int) -> Bool {
+  @game is some(game)
+    and @players.get(turn % game.holes.size)?.presence is some(:gone | :computer(_))
 }
 
 pub fn Site.new(name: Name, settings: Settings) -> Site {
@@ -121,7 +131,9 @@ pub fn Site.new(name: Name, settings: Settings) -> Site {
 }
 
 pub fn Site.is_finished(self) -> Bool {
-  @players.all(player => player.presence is :gone) or (@game is some(game) and game.is_over())
+  claim result == (not @has_a_person() or (@game is some(game) and not game.has_turns_left()))
+
+  not @players.any(player => player.is_waited_for()) or (@game is some(game) and game.is_over())
 }
 
 pub fn Site.clients(self) -> List<ClientId> { @players.filter_map(player => player.client()) }
@@ -129,6 +141,19 @@ pub fn Site.clients(self) -> List<ClientId> { @players.filter_map(player => play
 pub fn Site.turns_played(self) -> Int { @game?.turns_played else 0 }
 
 fn Site.names(self) -> List<Text> { @players.map(player => "{player.name}") }
+
+// Such as "ann, rex (rookie)".
+fn Site.crew(self) -> Text {
+  entries = @players.map(player => {
+    if player.presence is :computer(grade) {
+      "{player.name} ({grade.name})"
+    } else {
+      "{player.name}"
+    }
+  })
+
+  entries.join(", ")
+}
 
 fn Site.seat_of(self, client: ClientId) -> Seat {
   claim result < @players.size and @players[result].presence == :here(client)
@@ -147,14 +172,23 @@ fn Site.started_game(self) -> read Game {
 // ## Coming and going
 
 pub fn Site.join(edit self, edit mail: Mail, client: ClientId, name: Name) {
+  @admit(name, codec.hex(Random.bytes(16)), :here(client))
+  @announce(edit mail, "* {name} joins {@name}. The crew is {@crew()}.")
+}
+
+pub fn Site.hire(edit self, edit mail: Mail, client: ClientId, name: Name, grade: Grade) {
+  hirer = @players[@seat_of(client)].name
+  @admit(name, none, :computer(grade))
+  @announce(edit mail, "* {hirer} hires {name}. The crew is {@crew()}.")
+}
+
+fn Site.admit(edit self, name: Name, take key: Text?, presence: Presence) {
   if @game is not none { fail Refusal.already_started }
   if @players.size == max_players { fail Refusal.site_full }
   if @players.any(player => player.name == name) { fail Refusal.name_taken }
   count_arrival(edit @joins)
 
-  key = codec.hex(Random.bytes(16))
-  @players.push(Player { name, key, presence: :here(client), rejoins: new_allowance() })
-  @announce(edit mail, "* {name} joins {@name}. The crew is {@names().join(", ")}.")
+  @players.push(Player { name, key, presence, rejoins: new_allowance() })
 }
 
 // Returns the client that had the seat until now, if any. A player often knows that their old
@@ -166,8 +200,9 @@ pub fn Site.rejoin(edit self, edit mail: Mail, client: ClientId, key: Str) -> Cl
     any player in @players { player.key == key and player.presence == :here(client) }
   }
 
-  seat = @players.find_where(player => sha256.constant_time_eq(player.key, key))
-    else fail Refusal.wrong_key
+  seat = @players.find_where(
+    player => player.key is some(own) and sha256.constant_time_eq(own, key)
+  ) else fail Refusal.wrong_key
   count_arrival(edit @players[seat].rejoins)
 
   displaced = @players[seat].client()
@@ -214,7 +249,7 @@ pub fn Site.leave(edit self, edit mail: Mail, client: ClientId) {
   }
 
   @players[seat].presence = :gone
-  if @started_game().to_move() == seat { @begin_turn(edit mail) }
+  if @started_game().to_move() == seat and not @is_finished() { @begin_turn(edit mail) }
 }
 
 // ## Playing
@@ -234,10 +269,10 @@ fn Site.begin_shift(edit self, edit mail: Mail, take game: Game) {
   require game.holes.size == @players.size
 
   @game = game
-  @announce(edit mail, "* The shift begins. The order is {@names().join(", ")}.")
+  @announce(edit mail, "* The shift begins. The order is {@crew()}.")
   @announce(edit mail, help.legend())
   for client in @clients() {
-    key = @players[@seat_of(client)].key
+    key = @players[@seat_of(client)].key else panic("every person has a key")
     mail.tell(client, "If you're cut off, come back with: rejoin {@name} {key}")
   }
 
@@ -295,35 +330,44 @@ pub fn Site.end_turn_if_overdue(edit self, edit mail: Mail, now: MonotonicTime) 
     @players[seat].presence = :gone
   }
 
-  @stand_in(edit mail)
+  @move_unattended(edit mail)
   @begin_turn(edit mail)
 }
 
-fn Site.stand_in(edit self, edit mail: Mail) {
+// Takes a turn that no person will. A computer player makes its own move, and the foreman stands in
+// for anyone else.
+fn Site.move_unattended(edit self, edit mail: Mail) {
   proved require @game is some(game) and game.has_turns_left()
 
-  // If the foreman's move were refused, the game would be stuck on this turn.
+  // If the move were refused, the game would be stuck on this turn.
   claim Site.make_move never failed
   claim never panics
 
   seat = @started_game().to_move()
-  @announce(edit mail, "* The foreman takes {@players[seat].name}'s turn.")
-  bite = foreman.choose(View(@started_game(), seat))
-  @make_move(edit mail, seat, :dig(bite)) catch _ { panic("a ledge in reach can always be dug") }
+  view = View(@started_game(), seat)
+  move: Move = if @players[seat].presence is :computer(grade) {
+    computer.choose(grade, view)
+  } else {
+    @announce(edit mail, "* The foreman takes {@players[seat].name}'s turn.")
+    :dig(foreman.choose(view))
+  }
+
+  @make_move(edit mail, seat, move) catch _ { panic("they choose only legal moves") }
 }
 
-// Moves on to a player who is worth waiting for, and shows everyone the position or the results.
+// Moves on to a person who is worth waiting for, and shows everyone the position or the results. If
+// there's no such person, the rest of the game isn't played.
 fn Site.begin_turn(edit self, edit mail: Mail) {
   require @game is not none
   claim never panics
   claim @turns_played() >= old @turns_played()
   claim @is_on_the_clock()
 
-  while not @started_game().is_over() and @players[@started_game().to_move()].presence is :gone {
+  while not @is_finished() and not @players[@started_game().to_move()].is_waited_for() {
     invariant if old @game is some(before) { @game is some(after) and follows(before, after) }
-    invariant every turn in old @turns_played()..@turns_played() { @is_gone_on(turn) }
+    invariant every turn in old @turns_played()..@turns_played() { @is_unattended_on(turn) }
 
-    @stand_in(edit mail)
+    @move_unattended(edit mail)
   }
 
   @deadline = Clock.monotonic() + @settings.turn_time

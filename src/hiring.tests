@@ -1,0 +1,141 @@
+// Plays with computer players against the whole server.
+import server/scenarios { close, wait }
+import ./main { field, gather, receive, send, with_settings }
+
+fn with_server(scenario: fn()) { with_settings(["--seed", "7"], scenario) }
+
+// Seats the people and then rex, a rookie, and starts. Returns what the first of them was sent.
+fn begin_with_rex(names: [Str]) -> Text {
+  gather(names)
+  _ = send(names[0], "hire rex rookie")
+  opening = send(names[0], "start")
+  for name in names[1..] { _ = receive(name) }
+  opening
+}
+
+// ## Hiring
+
+test "the whole crew hears of a hire, and each list of it gives the grade" with scenarios {
+  with_server(() => {
+    expect send("cy", "hire rex rookie").ends_with("No: join a site first.\n")
+    gather(["ann", "bob"])
+    expect send("bob", "hire rex rookie")
+      == "* bob hires rex. The crew is ann, bob, rex (rookie).\n"
+    expect receive("ann") == "* bob hires rex. The crew is ann, bob, rex (rookie).\n"
+    expect send("cy", "join quarry rex") == "No: someone at that site has that name.\n"
+    expect field(send("cy", "join quarry cy"), "The crew is ") == "ann, bob, rex (rookie), cy."
+    _ = send("cy", "start")
+    expect send("cy", "hire vi rookie") == "No: that game has already started.\n"
+  })
+}
+
+// ## Playing
+
+test "a rookie answers at once, and there's one board for both moves" with scenarios {
+  with_server(() => {
+    expect begin_with_rex(["ann"])
+      .starts_with("* The shift begins. The order is ann, rex (rookie).\n")
+    reply = send("ann", "dig e7")
+    expect reply.starts_with("* ann digs e7 (soil -1).\n* rex digs c7 (soil -1).\n\nTurn 3 of 36, ")
+    expect reply.count("Turn ") == 1 and field(reply, "Cash: ") == "ann 19, rex 19"
+  })
+}
+
+test "a rookie collects a bounty that's worth its while" with scenarios {
+  with_server(() => {
+    _ = begin_with_rex(["ann"])
+    reply = send("ann", "offer 4 h8 h7")
+    expect field(reply, "* rex digs ") == "h8 (soil -1) and h7 (soil -1)."
+    expect field(reply, "* rex collects ") == "ann's bounty of 4 on h8 h7."
+    expect field(reply, "Cash: ") == "ann 16, rex 22"
+  })
+}
+
+test "a rookie leaves a bounty that only ties with a single block" with scenarios {
+  with_server(() => {
+    _ = begin_with_rex(["ann"])
+    reply = send("ann", "offer 1 h8 h7")
+    expect field(reply, "* rex digs ") == "e7 (soil -1)."
+    expect field(reply, "Cash: ") == "ann 19, rex 19"
+    expect field(reply, "Open: ") == "ann's bounty of 1 on h8 h7"
+  })
+}
+
+test "a rookie misses ore that only another player has drilled" with scenarios {
+  with_server(() => {
+    expect field(begin_with_rex(["ann", "bob"]), "(Your samples): ").contains("i")
+    _ = send("ann", "dig e7")
+    expect field(send("bob", "dig h8 h7"), "* rex digs ") == "f7 (soil -1)."
+  })
+}
+
+test "a rookie digs for ore in its own sample" with scenarios {
+  with_server(() => {
+    _ = begin_with_rex(["ann", "bob", "cy"])
+    _ = send("ann", "dig e7")
+    _ = send("bob", "dig f7")
+    for news in [send("cy", "dig h8 h7"), receive("ann"), receive("bob")] {
+      expect news.contains("* rex digs i7 (soil -1) and i6 (copper +8).\n")
+    }
+  })
+}
+
+test "a computer player in the first seat opens at once, and costs nobody time" with scenarios {
+  with_server(() => {
+    gather(["ann"])
+    _ = send("ann", "hire rex rookie")
+    gather(["bob"])
+    _ = send("ann", "leave")
+    opening = send("bob", "start")
+    expect field(opening, "The order is ") == "rex (rookie), bob."
+    expect field(opening, "* rex digs ") == "e7 (soil -1)."
+    expect opening.count("Turn ") == 1 and field(opening, "Turn ") == "2 of 36, 120s left"
+    expect opening.count("come back with: ") == 1
+  })
+}
+
+test "a rookie beats a player who leaves every turn to the foreman" with scenarios {
+  with_server(() => {
+    _ = begin_with_rex(["ann"])
+    for _ in 0..18 { wait(121s) }  // One long wait would move the clock in jumps.
+    news = receive("ann")
+    expect news.count("* The foreman takes ") == 18 and news.count("takes ann's turn") == 18
+    expect news.contains("  rex ends with 98 ") and news.contains("  ann ends with -2 ")
+    expect news.ends_with("\nrex wins.\n")
+  })
+}
+
+// ## Leaving
+
+test "computer players don't keep a site open before the start" with scenarios {
+  hangs_up = each(false, true)
+  with_server(() => {
+    gather(["ann"])
+    _ = send("ann", "hire rex rookie")
+    if hangs_up { close("ann") } else { _ = send("ann", "leave") }
+    expect field(send("bob", "join quarry bob"), "The crew is ") == "bob."
+  })
+}
+
+test "computer players don't keep a game going once its last person leaves" with scenarios {
+  with_server(() => {
+    rejoin = field(begin_with_rex(["ann"]), "come back with: ")
+    expect send("ann", "leave") == "* ann leaves.\n"
+    expect send("ann", rejoin) == "Goodbye: no game in progress has that site and key.\n"
+    expect field(send("bob", "join quarry bob"), "The crew is ") == "bob."
+  })
+}
+
+test "a lone person who is cut off is waited for, but only for a turn" with scenarios {
+  with_server(() => {
+    rejoin = field(begin_with_rex(["ann"]), "come back with: ")
+    close("ann")
+    wait(100s)
+    expect field(send("phone", rejoin), "Turn ").starts_with("1 of")
+    close("phone")
+    wait(100s)
+    expect send("bob", "join quarry bob").ends_with("No: that game has already started.\n")
+    wait(50s)
+    expect field(send("bob", "join quarry bob"), "The crew is ") == "bob."
+  })
+}
