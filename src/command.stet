@@ -14,6 +14,7 @@ pub type Command =
   | join(site: Name, name: Name)
   | rejoin(site: Name, key: Text)
   | hire(Name, Grade)
+  | fire(name: Text)
   | start
   | play(Move)
   | look
@@ -32,6 +33,7 @@ pub fn parse(line: [u8]) -> Command {
       grade = Grade.from_name(word) else fail Refusal.hire_usage
       :hire(parse_name(name), grade)
     }
+    ["fire", name] => :fire(name)
     ["start"] => :start
     ["dig", first] => :play(:dig(Bite { first: parse_block(first) }))
     ["dig", first, second] => {
@@ -44,6 +46,7 @@ pub fn parse(line: [u8]) -> Command {
     ["quit"] => :quit
     ["join", ..] => fail Refusal.join_usage
     ["hire", ..] => fail Refusal.hire_usage
+    ["fire", ..] => fail Refusal.fire_usage
     ["dig", ..] => fail Refusal.dig_usage
     ["offer", ..] => fail Refusal.offer_usage
     else => fail Refusal.unknown_command

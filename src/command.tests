@@ -32,3 +32,8 @@ test "a hire gives a name and a grade" {
   line = each("hire", "hire vi", "hire rookie", "hire vi expert", "hire r:x x", "hire vi rookie 2")
   expect parse(line) fails :hire_usage
 }
+
+test "a firing gives one name" {
+  expect parse("FIRE Rex") == :fire("rex")
+  expect parse(each("fire", "fire rex rookie")) fails :fire_usage
+}

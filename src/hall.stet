@@ -104,6 +104,7 @@ pub fn Hall.run(edit self, edit mail: Mail, client: ClientId, command: Command) 
     :hire(name, grade) => {
       @update_site(@site_of(client), site => site.hire(edit mail, client, name, grade))
     }
+    :fire(name) => @update_site(@site_of(client), site => site.fire(edit mail, client, name))
     :start => @update_site(@site_of(client), site => site.start(edit mail))
     :play(move) => @update_site(@site_of(client), site => site.play(edit mail, client, move))
     :look => @sites.at(@site_of(client)).look(edit mail, client)

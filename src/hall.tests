@@ -1,4 +1,5 @@
 import random
+import ./computer { Grade }
 import ./site { key_of }
 import ./sketch { at }
 
@@ -73,6 +74,21 @@ test "a client that stops reading is cut off, and the others aren't" {
   expect not take_outbox(clients[1]).is_last
 }
 
+test "a hire counts as a join toward a site's limit, and a refused one doesn't" {
+  ann = connect()
+  run(ann, :join("quarry", "ann"))
+  for _ in 0..29 {
+    expect run(ann, :hire("ann", :rookie)) fails :name_taken
+    run(ann, :hire("rex", :rookie))
+    run(ann, :fire("rex"))
+  }
+
+  expect run(ann, :hire("rex", :rookie)) fails :too_often
+  expect run(connect(), :join("quarry", "bob")) fails :too_often
+  _ = tasks.sleep(1s)
+  run(ann, :hire("rex", :rookie))
+}
+
 // Each visit is on a new connection, so a connection's own pace would be no help.
 test "however others come and go, a player hears a trickle and can get back in" (seed: Int) {
   has_started = each(false, true)
@@ -83,6 +99,8 @@ test "however others come and go, a player hears a trickle and can get back in" 
   commands: List<Command> = [
     :join("quarry", "eve"),
     :rejoin("quarry", key_of(quarry, 1) else "guess"),
+    :hire("rex", :rookie),
+    :fire("rex"),
     :play(:offer(1, [at("a1")])),
     :look,
     :help,
@@ -139,7 +157,7 @@ test "the hall and its sites agree on who is where, and no finished site stays o
 fn act_at_random(edit rng: random.Rng, edit client: ClientId) {
   name: Name = "site{rng.below(2)}"
   key = if find_site(name) is some(site) { key_of(site, rng.below(3)) } else { none }
-  command: Command = match rng.below(10) {
+  command: Command = match rng.below(13) {
     0..=2 => :join(name, "p{rng.below(5)}")
     3..=4 => :rejoin(name, key else "guess")
     5 => :start
@@ -149,6 +167,8 @@ fn act_at_random(edit rng: random.Rng, edit client: ClientId) {
       client = connect()
       return
     }
+    9..=10 => :hire("p{rng.below(5)}", Grade.all[rng.below(Grade.all.size)])
+    11 => :fire("p{rng.below(5)}")
     else => {
       _ = tasks.sleep(2m)
       for open in open_sites() { end_overdue_turn(open) }

@@ -1,4 +1,5 @@
 // Plays with computer players against the whole server.
+import tasks
 import server/scenarios { close, wait }
 import ./main { field, gather, receive, send, with_settings }
 
@@ -26,6 +27,38 @@ test "the whole crew hears of a hire, and each list of it gives the grade" with 
     expect field(send("cy", "join quarry cy"), "The crew is ") == "ann, bob, rex (rookie), cy."
     _ = send("cy", "start")
     expect send("cy", "hire vi rookie") == "No: that game has already started.\n"
+  })
+}
+
+test "anyone at the site can fire a computer player, and nobody else can be fired" with scenarios {
+  with_server(() => {
+    gather(["ann"])
+    _ = send("ann", "hire rex rookie")
+    gather(["bob"])
+    expect send("cy", "fire rex").ends_with("No: join a site first.\n")
+    for name in ["ann", "bob", "zed", "r:x"] {
+      expect send("bob", "fire {name}") == "No: no computer player here has that name.\n"
+    }
+
+    expect send("bob", "fire") == "No: name a computer player, as in: fire rex.\n"
+    expect send("bob", "fire rex") == "* bob fires rex. The crew is ann, bob.\n"
+    expect receive("ann").ends_with("* bob fires rex. The crew is ann, bob.\n")
+  })
+}
+
+test "of the hires and joins that arrive at once, just enough get seats" with scenarios {
+  with_server(() => {
+    gather(["ann", "bob"])
+    lines = [
+      ("ann", "hire rex rookie"),
+      ("bob", "hire rex rookie"),
+      ("cy", "join quarry cy"),
+      ("di", "join quarry di"),
+    ]
+    replies = simulate(only: [], () => tasks.map(lines, ((name, line)) => send(name, line)))
+    expect replies.count(reply => reply.contains("No: ")) == 2
+    order = field(send("ann", "start"), "The order is ")
+    expect order.count(", ") == 3 and order.count("rex") <= 1
   })
 }
 

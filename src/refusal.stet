@@ -4,6 +4,7 @@ pub table Refusal | message: Str {
   unknown_command | "that isn't a command. Type help for a list"
   join_usage      | "name a site and yourself, as in: join quarry ann"
   hire_usage      | "give a name and rookie or veteran, as in: hire rex rookie"
+  fire_usage      | "name a computer player, as in: fire rex"
   dig_usage       | "name one block or two, as in: dig f6 g5"
   offer_usage     | "give the coins and then the blocks, as in: offer 4 f6 g6"
   bad_name        | "a name is 1 to 16 letters and digits"
@@ -13,6 +14,7 @@ pub table Refusal | message: Str {
   already_seated  | "you're already at a site"
   name_taken      | "someone at that site has that name"
   site_full       | "that site already has four players"
+  not_a_computer  | "no computer player here has that name"
   wrong_key       | "no game in progress has that site and key"
   too_often       | "there's been too much coming and going. Try again in a second"
   too_few_players | "a game needs at least two players"

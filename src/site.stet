@@ -182,6 +182,16 @@ pub fn Site.hire(edit self, edit mail: Mail, client: ClientId, name: Name, grade
   @announce(edit mail, "* {hirer} hires {name}. The crew is {@crew()}.")
 }
 
+pub fn Site.fire(edit self, edit mail: Mail, client: ClientId, name: Str) {
+  if @game is not none { fail Refusal.already_started }
+  firer = @players[@seat_of(client)].name
+  seat = @players.find_where(player => player.name == name and player.presence is :computer(_))
+    else fail Refusal.not_a_computer
+
+  _ = @players.remove(seat)
+  @announce(edit mail, "* {firer} fires {name}. The crew is {@crew()}.")
+}
+
 fn Site.admit(edit self, name: Name, take key: Text?, presence: Presence) {
   if @game is not none { fail Refusal.already_started }
   if @players.size == max_players { fail Refusal.site_full }
