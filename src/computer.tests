@@ -5,7 +5,7 @@ import ./geology
 import ./sketch { at, sketch }
 import ./wheel { Bite, ledges_in_reach }
 
-fn dig(first: Str, second: Str? = none) -> Move {
+pub fn dig(first: Str, second: Str? = none) -> Move {
   :dig(Bite { first: at(first), second: second.map(name => at(name)) })
 }
 

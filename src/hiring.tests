@@ -30,6 +30,27 @@ test "the whole crew hears of a hire, and each list of it gives the grade" with 
   })
 }
 
+test "a site fills with hires, and firing one moves the later seats up" with scenarios {
+  with_server(() => {
+    gather(["ann"])
+    expect send("ann", "hire rex rookie") == "* ann hires rex. The crew is ann, rex (rookie).\n"
+    expect send("ann", "hire ann veteran") == "No: someone at that site has that name.\n"
+    for line in ["hire vi", "hire vi expert"] {
+      expect send("ann", line) == "No: give a name and rookie or veteran, as in: hire rex rookie.\n"
+    }
+
+    expect send("ann", "fire ann") == "No: no computer player here has that name.\n"
+    _ = send("ann", "hire vi veteran\nhire wu veteran")
+    expect send("ann", "hire zed rookie") == "No: that site already has four players.\n"
+    expect send("bob", "join quarry bob").ends_with("No: that site already has four players.\n")
+    _ = send("ann", "fire rex")
+    crew = field(send("bob", "join quarry bob"), "The crew is ")
+    expect crew == "ann, vi (veteran), wu (veteran), bob."
+    _ = send("ann", "start")
+    expect send("ann", "fire vi") == "No: that game has already started.\n"
+  })
+}
+
 test "anyone at the site can fire a computer player, and nobody else can be fired" with scenarios {
   with_server(() => {
     gather(["ann"])

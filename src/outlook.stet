@@ -1,13 +1,20 @@
 // What a computer player takes the position to be, with a guess for each block that it can't see.
 import ./bank { Bounty, Seat }
-import ./block { Block, Column, max_height, width }
+import ./block { Block, Column, Material, max_height, width }
 import ./geology
 import ./hill { Ground, Profile }
 import ./view { View }
 import ./wheel { Bite, bites_in_reach, floor_after }
 
-// It has only the bounties that are open.
-pub data Outlook { ground: Ground, floor: Profile, wheel: Column, bounties: List<Bounty> }
+pub data Outlook {
+  seat: Seat,
+  holes: List<Column>,  // that seat's own
+  surface: Profile,
+  ground: Ground,
+  floor: Profile,
+  wheel: Column,
+  bounties: List<Bounty>,  // only the open ones
+}
 
 // Takes each hidden block to be the dirt that the shading shows.
 pub fn Outlook.new(view: View) -> Outlook {
@@ -19,20 +26,28 @@ pub fn Outlook.new(view: View) -> Outlook {
     }
   }
 
-  bounties = view.bank.bounties.filter(bounty => bounty.status is :open)
-  Outlook { ground, floor: view.floor, wheel: view.wheel, bounties }
+  View { seat, holes, surface, floor, wheel, bank, .. } = view
+  bounties = bank.bounties.filter(bounty => bounty.status is :open)
+  Outlook { seat, holes, surface, ground, floor, wheel, bounties }
 }
 
-fn Outlook.value(self, block: Block) -> Int { @ground[block.column][block.level - 1].value }
+pub fn Outlook.material(self, block: Block) -> Material { @ground[block.column][block.level - 1] }
 
-// The value of a bite's blocks, and of the other players' bounties that it would collect.
-fn Outlook.gain(self, digger: Seat, bite: Bite) -> Int {
+// What a digger takes a block to be worth. The others are supposed to have no sample of it.
+fn Outlook.apparent_value(self, digger: Seat, block: Block) -> Int {
+  is_seen = block.level == @floor[block.column] or (digger == @seat and @holes.has(block.column))
+  if is_seen { @material(block).value } else { geology.layer(@surface, block).value }
+}
+
+// What a digger expects from a bite's blocks, and from the other players' bounties that it clears.
+pub fn Outlook.gain(self, digger: Seat, bite: Bite) -> Int {
   floor = floor_after(@floor, bite)
   collected = @bounties.sum(bounty => {
     if bounty.sponsor != digger and bounty.is_cleared(floor) { bounty.coins } else { 0 }
   })
 
-  @value(bite.first) + collected + if bite.second is some(second) { @value(second) } else { 0 }
+  second = if bite.second is some(block) { @apparent_value(digger, block) } else { 0 }
+  @apparent_value(digger, bite.first) + second + collected
 }
 
 // The bite that gains most right now. Ties go to fewer blocks, and then to the leftmost.

@@ -2,7 +2,7 @@
 // is given nothing else.
 import ./bank { Bank, Seat }
 import ./block { Block, Column, Material, max_height, width }
-import ./game { Game }
+import ./game { Game, shift_length }
 import ./hill { Profile }
 
 pub data View {
@@ -13,6 +13,9 @@ pub data View {
   holes: List<Column>,  // the viewer's own
   wheel: Column,
   bank: Bank,
+  crew_size: Int,
+  turns_left: Int,  // counting the current one
+  must_dig: Bool,   // whether the viewer offered on their last turn
 }
 
 pub fn View.material(self, block: Block) -> Material? { @known[block.column][block.level - 1] }
@@ -32,7 +35,8 @@ pub fn View.new(game: Game, seat: Seat) -> View {
 
   claim result.surface == game.hill.terrain.surface and result.floor == game.hill.floor
   claim result.holes == game.holes[seat] and result.wheel == game.wheel and result.bank == game.bank
-  claim result.seat == seat
+  claim result.seat == seat and result.must_dig == game.must_dig[seat]
+  claim result.crew_size == game.holes.size and result.turns_left == 36 - game.turns_played
 
   holes = game.holes[seat]
   var known: [[Material?; max_height]; width] = [[none; max_height]; width]
@@ -49,6 +53,9 @@ pub fn View.new(game: Game, seat: Seat) -> View {
     holes,
     wheel: game.wheel,
     bank: game.bank,
+    crew_size: game.holes.size,
+    turns_left: shift_length - game.turns_played,
+    must_dig: game.must_dig[seat],
   }
 }
 

@@ -73,6 +73,10 @@ spec fn has_ledge(floor: Profile, column: Column) -> Bool {
 // A bite is one block, or two that touch. They're taken in order, so the first can free the second.
 pub data Bite { first: Block, second: Block? = none }
 
+pub fn Bite.blocks(self) -> List<Block> {
+  if @second is some(second) { [@first, second] } else { [@first] }
+}
+
 // Blocks that meet at a corner touch too.
 pub fn Bite.is_in_one_piece(self) -> Bool {
   second = @second else return true
