@@ -100,3 +100,22 @@ test "a rookie moves as a plain one would, in any position" (seed: Int) {
     game.play(game.to_move(), if rng.chance(0.5) { move } else { random_move(edit rng, game) })
   }
 }
+
+// ## Both grades
+
+test "a computer player's move is legal, even on a small hill that runs out" (seed: Int) {
+  grade = each(Grade.all)
+  is_small = each(false, true)
+  var rng = random.new(seed)
+  var game = deal(seed, rng.between(2, 4))
+  if is_small { game = Game(sketch([" .:c  #", "g#s:.c#g"]), game.holes) }
+  while not game.is_over() {
+    var tried = copy game
+    expect tried.play(game.to_move(), next_move(grade, game)) succeeds
+    if rng.chance(0.5) {
+      game = tried
+    } else {
+      game.play(game.to_move(), random_move(edit rng, game))
+    }
+  }
+}

@@ -5,6 +5,7 @@ import random { Rng }
 import tasks
 import ./block { Column, Material }
 import ./command
+import ./computer { Grade }
 import ./hall { Shared }
 import ./hill { Terrain }
 import ./mail { ClientId }
@@ -21,10 +22,16 @@ fn owner(connection: Size) -> Size { connection / 2 }
 
 fn quarry() -> Site { hall.find_site("quarry") else panic("the site has closed") }
 
-fn Session.new(players: Size, viewer: Size) -> Session {
-  var session = Session { clients: List.filled_by(2 * (players + 1), _ => hall.connect()), viewer }
-  for seat in 0..players {
-    session.act(Step { connection: 2 * seat, action: :types("join quarry p{seat}") })
+// `crew` has the grade of each seat that's hired, which the first seat isn't.
+fn Session.new(crew: [Grade?], viewer: Size) -> Session {
+  clients = List.filled_by(2 * (crew.size + 1), _ => hall.connect())
+  var session = Session { clients, viewer }
+  for seat, hired in crew {
+    if hired is some(grade) {
+      session.act(Step { connection: 0, action: :types("hire p{seat} {grade.name}") })
+    } else {
+      session.act(Step { connection: 2 * seat, action: :types("join quarry p{seat}") })
+    }
   }
 
   session
@@ -93,6 +100,8 @@ fn random_line(edit rng: Rng, game: Game) -> Text {
     "leave",
     "quit",
     "join quarry eve",
+    "hire eve veteran",
+    "fire p1",
   ]
   lines[rng.below(lines.size)]
 }
@@ -106,30 +115,40 @@ fn random_block(edit rng: Rng, from: Block, distance: Int) -> Block {
 
 // Deals the game again with other holes for the others, and other ground wherever it's still
 // hidden.
-fn with_other_secrets(edit rng: Rng, game: Game, viewer: Size) -> Game {
+fn with_other_secrets(edit rng: Rng, game: Game, viewers: [Size]) -> Game {
   var ground = game.hill.terrain.ground
   for column, height in game.hill.floor {
-    if game.holes.get(viewer) is some(own) and own.has(column) { continue }
+    if viewers.any(seat => game.holes.get(seat) is some(own) and own.has(column)) { continue }
     for row in 0..height - 1 {
       ground[column][row] = Material.all[(Int(ground[column][row]) + rng.between(1, 5)) % 6]
     }
   }
 
   holes = List.filled_by(game.holes.size, seat => {
-    if seat == viewer { game.holes[seat] } else { List.filled_by(3, _ => Column(rng.below(width))) }
+    if viewers.has(seat) {
+      game.holes[seat]
+    } else {
+      List.filled_by(3, _ => Column(rng.below(width)))
+    }
   })
 
   Game(Terrain { surface: game.hill.terrain.surface, ground }, holes)
 }
 
+// A computer player's moves may depend on its samples, so here those are the same in both halls.
 test "until the end, nothing that a person is sent depends on what's secret from them" (seed: Int) {
+  has_computers = each(false, true)
   var rng = random.new(seed)
   players = rng.between(2, 4)
   viewer = rng.between(0, players)
+  crew = List.filled_by(players, seat => {
+    if has_computers and seat > 0 and rng.chance(0.6) { rng.choice(Grade.all) } else { none }
+  })
+
   settings = Settings { seed, turn_time: 3s }
   var steps = List<Step>()
   (seen, played) = with Shared = hall.new(settings), Random = FakeRandom() {
-    var session = Session(players, viewer)
+    var session = Session(crew, viewer)
     session.act(Step { connection: 0, action: :types("start") })
     var game = whole_game(quarry())
     for _ in 0..rng.between(20, 200) {
@@ -149,13 +168,46 @@ test "until the end, nothing that a person is sent depends on what's secret from
   }
 
   with Shared = hall.new(settings), Random = FakeRandom() {
-    var session = Session(players, viewer)
-    twin = with_other_secrets(edit rng, played, viewer)
+    var session = Session(crew, viewer)
+    hired = List.filled_by(players, seat => Size(seat)).filter(seat => crew[seat] is not none)
+    twin = with_other_secrets(edit rng, played, [viewer] + hired)
     hall.change_site("quarry", (site, mail) => start_with(edit site, edit mail, twin, viewer))
     session.read_mail()
     for step in steps { session.act(step) }
 
     for number, text in seen { expect session.seen.get(number) == text }
     expect session.seen.size == seen.size
+  }
+}
+
+// Returns each line that the one person is sent in eight rounds, and the game after them.
+fn watch(crew: [Grade?], game: Game) -> (List<Text>, Game) {
+  with Shared = hall.new(Settings { seed: none, turn_time: 3s }), Random = FakeRandom() {
+    var session = Session(crew, 0)
+    hall.change_site("quarry", (site, mail) => start_with(edit site, edit mail, game, 0))
+    for _ in 0..8 {
+      for action in [Action.types("look"), :reconnects, :rejoins, :waits(3.5s)] {
+        session.act(Step { connection: 0, action })
+      }
+    }
+
+    (session.seen.join("").lines().map(line => "{line}"), whole_game(quarry()))
+  }
+}
+
+test "nothing gives a computer player's samples away before one of its moves does" (seed: Int) {
+  var rng = random.new(seed)
+  crew =
+    List.filled_by(rng.between(2, 4), seat => if seat > 0 { rng.choice(Grade.all) } else { none })
+  (seen, played) = watch(crew, computer.deal(seed, crew.size))
+  (seen_in_twin, _) = watch(crew, with_other_secrets(edit rng, played, [0]))
+  for number, line in seen {
+    if line == seen_in_twin[number] { continue }
+
+    for text in [line, seen_in_twin[number]] {
+      expect text.words().list() is ["*", "p1" | "p2" | "p3", "digs" | "offers", ..]
+    }
+
+    break
   }
 }

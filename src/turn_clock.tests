@@ -2,6 +2,7 @@
 import random
 import tasks
 import ./command { Command }
+import ./computer { Grade }
 import ./hall { Shared }
 import ./mail { ClientId }
 import ./site { Settings, key_of, whole_game }
@@ -10,19 +11,19 @@ import ./wheel { Bite, ledges_in_reach }
 const turn_ms = 4000
 
 type Action = digs | looks | leaves | hangs_up | rejoins | waits
-type Presence = here | away(since_ms: Int) | gone
+type Presence = here | away(since_ms: Int) | gone | computer
 
 data Model { crew: List<Presence>, turns_played: Int = 0, now_ms: Int = 0, due_ms: Int = turn_ms }
 
 fn Model.on_turn(self) -> Int { @turns_played % @crew.size }
 
 fn Model.is_open(self) -> Bool {
-  @turns_played < 36 and @crew.any(player => player is not :gone)
+  @turns_played < 36 and @crew.any(player => player is :here | :away(_))
 }
 
 fn Model.end_turn(edit self) {
   @turns_played += 1
-  while @is_open() and @crew[@on_turn()] is :gone { @turns_played += 1 }
+  while @is_open() and @crew[@on_turn()] is :gone | :computer { @turns_played += 1 }
   @due_ms = @now_ms + turn_ms
 }
 
@@ -36,7 +37,7 @@ fn Model.act(edit self, seat: Int, action: Action) {
       if seat == @on_turn() { @end_turn() }
     }
     :hangs_up => if is_here { @crew[seat] = :away(@now_ms) }
-    :rejoins => @crew[seat] = :here
+    :rejoins => if @crew[seat] is not :computer { @crew[seat] = :here }
     :waits => {
       @now_ms += 1000  // The hall looks at the clock once in each wait, after a second.
       if @now_ms >= @due_ms {
@@ -64,7 +65,11 @@ fn act(edit client: ClientId, seat: Int, action: Action) {
     }
     :rejoins => {
       client = hall.connect()
-      hall.run(client, :rejoin("quarry", key_of(site, seat) else panic("no such seat")))
+      if key_of(site, seat) is some(key) {
+        hall.run(client, :rejoin("quarry", key))
+      } else {
+        expect hall.run(client, :rejoin("quarry", "")) fails :wrong_key
+      }
     }
     :waits => _ = tasks.within(1.5s, hall.keep_time)
   }
@@ -76,13 +81,22 @@ fn attempt(client: ClientId, command: Command) {
 }
 
 test "turns end when a plain model says, however the crew comes, goes and stalls" (seed: Int) {
+  has_computers = each(false, true)
   with Shared = hall.new(Settings { seed, turn_time: Duration.from_ms(turn_ms) }) {
     var rng = random.new(seed)
     var clients = List.filled_by(rng.between(2, 4), _ => hall.connect())
-    for seat, client in clients { hall.run(client, :join("quarry", "p{seat}")) }
+    var model = Model { crew: List.filled(clients.size, Presence.here) }
+    for seat, client in clients {
+      if has_computers and seat > 0 and rng.chance(0.6) {
+        hall.run(clients[0], :hire("p{seat}", Grade.all[rng.below(Grade.all.size)]))
+        model.crew[seat] = :computer
+      } else {
+        hall.run(client, :join("quarry", "p{seat}"))
+      }
+    }
+
     hall.run(clients[0], :start)
 
-    var model = Model { crew: List.filled(clients.size, Presence.here) }
     while model.is_open() {
       expect hall.find_site("quarry")?.turns_played() == model.turns_played
       seat = rng.below(clients.size)
