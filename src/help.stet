@@ -7,6 +7,7 @@ import ./screen
 pub const welcome = """
   WHO DIGS THE DIRT
   Agree on a site name with one to three friends, and each type: join SITE NAME
+  Alone, or short of players? Join any site, and type: hire rex rookie
   Then one of you types: start
   For the rules, type: help
   """
@@ -26,7 +27,12 @@ pub fn rules() -> Text {
       offer 4 f6 g6    Set aside 4 coins for whoever takes the last of those blocks.
                        They come back if that's you, or nobody. Next turn, you dig.
 
-    Other commands: join SITE NAME, start, look, leave, rejoin SITE KEY, help, quit
+    A game needs two to four players. To get one, even on your own:
+      join quarry ann  Take a seat at the site of that name.
+      hire rex rookie  Give a seat to a computer player. A veteran is stronger.
+      start            Begin, with whoever has a seat.
+
+    Other commands: fire NAME, look, leave, rejoin SITE KEY, help, quit
 
     {legend()}
     """

@@ -16,6 +16,16 @@ fn begin_with_rex(names: [Str]) -> Text {
 
 // ## Hiring
 
+test "a lone newcomer gets a game by typing what the welcome and the help show" with scenarios {
+  with_server(() => {
+    expect field(receive("ann"), "Alone").ends_with("type: hire rex rookie")
+    help = send("ann", "help")
+    lines = ["join quarry ann", "hire rex rookie", "start"]
+    expect lines.all(line => help.contains("\n  {line}  "))
+    expect send("ann", lines.join("\n")).contains("Your move")
+  })
+}
+
 test "the whole crew hears of a hire, and each list of it gives the grade" with scenarios {
   with_server(() => {
     expect send("cy", "hire rex rookie").ends_with("No: join a site first.\n")
