@@ -73,8 +73,11 @@ pub proof fn sums_are_small(bank: Bank) {
   require bank.is_within(1_000_000)
   claim every seat in 0..max_players { bank.cash[seat] <= 10_000_000 }
   claim every bounty in bank.bounties { bounty.set_aside() <= 10_000_000 }
+  claim bank.bounties.count(bounty => bounty.status is :open) <= 10_000_000
 
   prove bank.bounties.sum(bounty => bounty.set_aside()) >= 0
+  prove bank.bounties.count(bounty => bounty.status is :open)
+    <= bank.bounties.sum(bounty => bounty.set_aside())
 }
 
 pub fn Bank.new() -> Bank { Bank {} }

@@ -1,10 +1,10 @@
 // What a computer player takes the position to be, with a guess for each block that it can't see.
-import ./bank { Bounty, Seat }
+import ./bank { Bounty, Seat, sums_are_small }
 import ./block { Block, Column, Material, max_height, width }
 import ./geology
 import ./hill { Ground, Profile }
 import ./view { View }
-import ./wheel { Bite, bites_in_reach, floor_after }
+import ./wheel { Bite, bites_in_reach, can_bite, floor_after }
 
 pub data Outlook {
   seat: Seat,
@@ -16,8 +16,19 @@ pub data Outlook {
   bounties: List<Bounty>,  // only the open ones
 }
 
+// There are so few bounties, and such small ones, that no sum of them can overflow.
+pub spec fn Outlook.has_small_bounties(self, most: Int) -> Bool {
+  @bounties.size <= most and every bounty in @bounties { bounty.coins <= 10_000_000 }
+}
+
 // Takes each hidden block to be the dirt that the shading shows.
 pub fn Outlook.new(view: View) -> Outlook {
+  proved require view.is_in_play()
+  claim result.floor == view.floor
+    and result.wheel == view.wheel
+    and result.has_small_bounties(10_000_000)
+
+  proof sums_are_small(view.bank)
   var ground: Ground = [[:soil; max_height]; width]
   for column in 0..width {
     for row in 0..max_height {
@@ -41,6 +52,10 @@ fn Outlook.apparent_value(self, digger: Seat, block: Block) -> Int {
 
 // What a digger expects from a bite's blocks, and from the other players' bounties that it clears.
 pub fn Outlook.gain(self, digger: Seat, bite: Bite) -> Int {
+  proved require @has_small_bounties(10_000_001)
+  claim never panics
+  claim result.abs() <= 1 << 50
+
   floor = floor_after(@floor, bite)
   collected = @bounties.sum(bounty => {
     if bounty.sponsor != digger and bounty.is_cleared(floor) { bounty.coins } else { 0 }
@@ -52,6 +67,10 @@ pub fn Outlook.gain(self, digger: Seat, bite: Bite) -> Int {
 
 // The bite that gains most right now. Ties go to fewer blocks, and then to the leftmost.
 pub fn Outlook.greediest_bite(self, digger: Seat) -> Bite {
+  proved require @has_small_bounties(10_000_001), any height in @floor { height > 0 }
+  claim never panics
+  claim can_bite(@floor, @wheel, result)
+
   bites = bites_in_reach(@floor, @wheel)
   bites.max_by(bite => @gain(digger, bite))
     else panic("a ledge is in reach while any block is left")

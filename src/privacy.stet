@@ -2,6 +2,7 @@
 // differ only in that. Nothing calls this code, and main.stet imports it so that it's proved.
 import ./bank { Seat }
 import ./block { Block, max_height, width }
+import ./computer { Grade }
 import ./foreman
 import ./game { Game, Move }
 import ./refusal { Refusal }
@@ -64,6 +65,13 @@ proof fn same_blocks_make_the_same_map(one: View, other: View) {
 pub proof fn the_foreman_gives_nothing_away(one: Game, other: Game, viewer: Seat, absent: Seat) {
   require look_alike(one, other, viewer), absent < one.holes.size, one.has_turns_left()
   claim foreman.choose(View(one, absent)) == foreman.choose(View(other, absent))
+}
+
+pub proof fn a_computer_never_cheats(one: Game, other: Game, seat: Seat, grade: Grade) {
+  require look_alike(one, other, seat), one.has_turns_left()
+  claim computer.choose(grade, View(one, seat)) == computer.choose(grade, View(other, seat))
+
+  same_blocks_make_the_same_map(View(one, seat), View(other, seat))
 }
 
 fn attempt(edit game: Game, mover: Seat, move: Move) -> Refusal? {

@@ -57,6 +57,18 @@ pub type Site {
 }
   claim if @game is some(game) { game.holes.size == @players.size } else { @deadline is none }
 
+  // Every person has a key, and no computer player has one.
+  claim every player in @players { (player.key is none) == (player.presence is :computer(_)) }
+
+  // Once there's a game, nobody can take over a computer player's seat, or hand theirs to one.
+  claim every pub method {
+    if old @game is not none {
+      every seat, was in old @players {
+        @players[seat] == was or (was.key is not none and @players[seat].key == was.key)
+      }
+    }
+  }
+
   // Nothing that anyone does moves the deadline or changes the game, unless it ends the turn.
   claim every pub method {
     if old @game is some(before) and before.has_turns_left() {
@@ -72,9 +84,10 @@ pub type Site {
     }
   }
 
-  // This is so between calls from the hall, but not in the middle of one.
+  // This is so between calls from the hall, but not in the middle of one. With no person left, the
+  // hall closes the site.
   claim every pub method {
-    if (old self).is_on_the_clock() { @is_on_the_clock() }
+    if (old self).is_on_the_clock() { @is_on_the_clock() or not @has_a_person() }
   }
 
   // The game isn't swapped for another, which could pay a bounty again.
@@ -99,12 +112,11 @@ pub type Site {
     }
   }
 
-// A game in progress has a deadline. Unless the site is closing, it's waiting for a person who
-// isn't gone, and never for a computer player.
+// A game in progress has a deadline. It isn't waiting for a computer player, or one who is gone.
 spec fn Site.is_on_the_clock(self) -> Bool {
   if @game is some(game) and game.has_turns_left() {
     @deadline is not none and every seat, player in @players {
-      if game.is_turn_of(seat) and @has_a_person() { player.presence is :here(_) | :away(_) }
+      if game.is_turn_of(seat) { player.presence is :here(_) | :away(_) }
     }
   }
 }
@@ -183,6 +195,20 @@ pub fn Site.hire(edit self, edit mail: Mail, client: ClientId, name: Name, grade
 }
 
 pub fn Site.fire(edit self, edit mail: Mail, client: ClientId, name: Str) {
+  // It takes out one computer player, and the others keep their order.
+  claim succeeds
+    == (old @game is none
+      and any player in old @players { player.name == name and player.presence is :computer(_) })
+  claim if fails {
+    self == old self
+  } else {
+    any seat in 0..old @players.size {
+      (old @players)[seat].name == name
+        and (old @players)[seat].presence is :computer(_)
+        and @players == (old @players)[..seat] + (old @players)[seat + 1..]
+    }
+  }
+
   if @game is not none { fail Refusal.already_started }
   firer = @players[@seat_of(client)].name
   seat = @players.find_where(player => player.name == name and player.presence is :computer(_))
@@ -193,6 +219,8 @@ pub fn Site.fire(edit self, edit mail: Mail, client: ClientId, name: Str) {
 }
 
 fn Site.admit(edit self, name: Name, take key: Text?, presence: Presence) {
+  proved require (key is none) == (presence is :computer(_))
+
   if @game is not none { fail Refusal.already_started }
   if @players.size == max_players { fail Refusal.site_full }
   if @players.any(player => player.name == name) { fail Refusal.name_taken }
@@ -265,6 +293,11 @@ pub fn Site.leave(edit self, edit mail: Mail, client: ClientId) {
 // ## Playing
 
 pub fn Site.start(edit self, edit mail: Mail) {
+  // A person's first turn isn't taken for them.
+  claim if succeeds {
+    every turn in 0..@turns_played() { @is_unattended_on(turn) }
+  }
+
   if @game is not none { fail Refusal.already_started }
   if @players.size < 2 { fail Refusal.too_few_players }
 
@@ -353,9 +386,22 @@ fn Site.move_unattended(edit self, edit mail: Mail) {
   claim Site.make_move never failed
   claim never panics
 
+  // A computer player takes only its own turn, with its own view, and the foreman never takes it.
+  claim before Site.make_move(_, _, mover, played) {
+    old @game is some(game)
+      and game.is_turn_of(mover)
+      and played
+        == if (old @players)[mover].presence is :computer(grade) {
+          computer.choose(grade, View(game, mover))
+        } else {
+          Move.dig(foreman.choose(View(game, mover)))
+        }
+  }
+
   seat = @started_game().to_move()
   view = View(@started_game(), seat)
   move: Move = if @players[seat].presence is :computer(grade) {
+    proof computer.its_move_is_legal(grade, @started_game())
     computer.choose(grade, view)
   } else {
     @announce(edit mail, "* The foreman takes {@players[seat].name}'s turn.")
@@ -371,7 +417,7 @@ fn Site.begin_turn(edit self, edit mail: Mail) {
   require @game is not none
   claim never panics
   claim @turns_played() >= old @turns_played()
-  claim @is_on_the_clock()
+  claim @is_on_the_clock() or not @has_a_person()
 
   while not @is_finished() and not @players[@started_game().to_move()].is_waited_for() {
     invariant if old @game is some(before) { @game is some(after) and follows(before, after) }

@@ -1,6 +1,6 @@
 // The veteran tries each of its moves on a few hills that fit what it can see. It plays each one on
 // as if everyone were greedy, and makes the move that leaves it furthest ahead of the others.
-import ./bank { Bounty, Seat }
+import ./bank { Bounty, Seat, sums_are_small }
 import ./block { Block, max_height, width }
 import ./game { Move }
 import ./outlook { Outlook }
@@ -15,6 +15,11 @@ const guess_count = 4
 const rounds_ahead = 2
 
 pub fn choose(view: View) -> Move {
+  proved require view.is_in_play()
+  claim never panics
+  claim view.allows(result)
+
+  proof sums_are_small(view.bank)
   outlook = Outlook(view)
   bites = bites_in_reach(view.floor, view.wheel)
   moves = bites.map(bite => Move.dig(bite)) + offers(view, outlook, bites)
@@ -25,6 +30,13 @@ pub fn choose(view: View) -> Move {
 
 // For each bite, the least bounty that should tempt the next player to take it.
 fn offers(view: View, outlook: Outlook, bites: [Bite]) -> List<Move> {
+  proved require view.is_in_play(),
+    outlook.floor == view.floor,
+    outlook.has_small_bounties(10_000_000)
+  proved require bites == bites_in_reach(outlook.floor, outlook.wheel)
+  claim never panics
+  claim every move in result { view.allows(move) }
+
   if view.must_dig { return [] }
 
   next = (view.seat + 1) % view.crew_size
@@ -37,6 +49,8 @@ fn offers(view: View, outlook: Outlook, bites: [Bite]) -> List<Move> {
 
 // The ore follows a fixed pattern, so the same position always gets the same move.
 fn with_guessed_ore(take outlook: Outlook, view: View, number: Size) -> Outlook {
+  claim result.bounties == (old outlook).bounties
+
   for column in 0..width {
     for row in 0..max_height {
       block = Block { column, level: row + 1 }
@@ -55,6 +69,11 @@ fn with_guessed_ore(take outlook: Outlook, view: View, number: Size) -> Outlook 
 
 // What the veteran gains on its rivals, summed over them, by this move and the turns that follow.
 fn lead_after(view: View, take outlook: Outlook, move: Move) -> Int {
+  proved require view.is_in_play(), outlook.has_small_bounties(10_000_000)
+  proved require if move is :offer(coins, _) { coins <= 10_000_000 }
+  claim never panics
+  claim result.abs() <= 1 << 55
+
   var lead = 0
   match move {
     :dig(bite) => lead += imagine_bite(edit outlook, view, view.seat, bite)
@@ -62,6 +81,8 @@ fn lead_after(view: View, take outlook: Outlook, move: Move) -> Int {
   }
 
   for turn in 1..min(rounds_ahead * view.crew_size, view.turns_left) {
+    invariant outlook.has_small_bounties(10_000_001) and lead.abs() <= turn * (1 << 50)
+
     if outlook.floor.all(height => height == 0) { break }
     digger = (view.seat + turn) % view.crew_size
     bite = outlook.greediest_bite(digger)
@@ -74,6 +95,10 @@ fn lead_after(view: View, take outlook: Outlook, move: Move) -> Int {
 // Returns what the bite adds to the veteran's lead. A bounty's coins count as its sponsor's until
 // it's cleared, since they come back if it never is.
 fn imagine_bite(edit outlook: Outlook, view: View, digger: Seat, bite: Bite) -> Int {
+  proved require view.is_in_play(), outlook.has_small_bounties(10_000_001)
+  claim never panics
+  claim outlook.has_small_bounties(10_000_001) and result.abs() <= 1 << 50
+
   floor = floor_after(outlook.floor, bite)
   mined = bite.blocks().sum(block => outlook.material(block).value)
   from_bounties = outlook.bounties.sum(bounty => {

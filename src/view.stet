@@ -1,9 +1,10 @@
 // What one player may know of a game. Their screen is drawn from this alone, and a computer player
 // is given nothing else.
-import ./bank { Bank, Seat }
+import ./bank { Bank, Seat, max_players }
 import ./block { Block, Column, Material, max_height, width }
-import ./game { Game, shift_length }
-import ./hill { Profile }
+import ./game { Game, Move, shift_length }
+import ./hill { Profile, stands }
+import ./wheel { can_bite }
 
 pub data View {
   seat: Seat,  // the viewer's
@@ -24,6 +25,24 @@ pub fn View.material(self, block: Block) -> Material? { @known[block.column][blo
 pub spec fn is_hidden(game: Game, seat: Seat, block: Block) -> Bool {
   block.level < game.hill.floor[block.column]
     and not (seat < game.holes.size and game.holes[seat].has(block.column))
+}
+
+// What a computer player takes for granted: there's a move to make, and the sums are small.
+pub spec fn View.is_in_play(self) -> Bool {
+  2 <= @crew_size <= max_players
+    and (any height in @floor { height > 0 })
+    and @bank.is_within(1_000_000)
+}
+
+// Whether the viewer may make this move on their turn. It never depends on what's hidden.
+pub spec fn View.allows(self, move: Move) -> Bool {
+  match move {
+    :dig(bite) => can_bite(@floor, @wheel, bite)
+    :offer(coins, blocks) => not @must_dig
+      and coins <= @bank.cash[@seat]
+      and blocks.size > 0
+      and every block in blocks { stands(@floor, block) }
+  }
 }
 
 pub fn View.new(game: Game, seat: Seat) -> View {

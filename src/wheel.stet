@@ -83,9 +83,21 @@ pub fn Bite.is_in_one_piece(self) -> Bool {
   (second.column - @first.column).abs() <= 1 and (second.level - @first.level).abs() <= 1
 }
 
+// The first block is in reach, and a second touches it and is a ledge once the first is gone.
+pub spec fn can_bite(floor: Profile, wheel: Column, bite: Bite) -> Bool {
+  is_in_reach(floor, wheel, bite.first)
+    and bite.is_in_one_piece()
+    and if bite.second is some(second) {
+      is_ledge(floor_after(floor, Bite { first: bite.first }), second)
+    }
+}
+
 // Every bite that the wheel can take, from left to right by its first block and then its second.
 // Those of one block come first.
 pub fn bites_in_reach(floor: Profile, wheel: Column) -> List<Bite> {
+  claim every bite in result { can_bite(floor, wheel, bite) }
+  claim result.is_empty() == every height in floor { height == 0 }
+
   ledges = ledges_in_reach(floor, wheel)
   var bites = ledges.map(first => Bite { first })
   for first in ledges {

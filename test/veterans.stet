@@ -52,4 +52,6 @@ fn main() {
   for round in 0..rounds {
     if games.all(times => times[round] > 100ms) { panic("a move took over a tenth of a second") }
   }
+
+  _ = exec.stop(server, :term, 10s)
 }
