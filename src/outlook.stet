@@ -16,9 +16,11 @@ pub data Outlook {
   bounties: List<Bounty>,  // only the open ones
 }
 
-// There are so few bounties, and such small ones, that no sum of them can overflow.
-pub spec fn Outlook.has_small_bounties(self, most: Int) -> Bool {
-  @bounties.size <= most and every bounty in @bounties { bounty.coins <= 10_000_000 }
+// There are so few bounties, and such small ones, that no sum of them can overflow. The limits are
+// bank.sums_are_small's, with room for the offers that a veteran imagines making.
+pub spec fn Outlook.has_small_bounties(self, imagined: Int) -> Bool {
+  @bounties.size <= 10_000_000 + imagined
+    and every bounty in @bounties { bounty.coins <= 10_000_000 }
 }
 
 // Takes each hidden block to be the dirt that the shading shows.
@@ -26,7 +28,7 @@ pub fn Outlook.new(view: View) -> Outlook {
   proved require view.is_in_play()
   claim result.floor == view.floor
     and result.wheel == view.wheel
-    and result.has_small_bounties(10_000_000)
+    and result.has_small_bounties(imagined: 0)
 
   proof sums_are_small(view.bank)
   var ground: Ground = [[:soil; max_height]; width]
@@ -52,7 +54,7 @@ fn Outlook.apparent_value(self, digger: Seat, block: Block) -> Int {
 
 // What a digger expects from a bite's blocks, and from the other players' bounties that it clears.
 pub fn Outlook.gain(self, digger: Seat, bite: Bite) -> Int {
-  proved require @has_small_bounties(10_000_001)
+  proved require @has_small_bounties(imagined: 1)
   claim never panics
   claim result.abs() <= 1 << 50
 
@@ -67,7 +69,7 @@ pub fn Outlook.gain(self, digger: Seat, bite: Bite) -> Int {
 
 // The bite that gains most right now. Ties go to fewer blocks, and then to the leftmost.
 pub fn Outlook.greediest_bite(self, digger: Seat) -> Bite {
-  proved require @has_small_bounties(10_000_001), any height in @floor { height > 0 }
+  proved require @has_small_bounties(imagined: 1), any height in @floor { height > 0 }
   claim never panics
   claim can_bite(@floor, @wheel, result)
 

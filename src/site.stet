@@ -385,6 +385,8 @@ fn Site.move_unattended(edit self, edit mail: Mail) {
   // If the move were refused, the game would be stuck on this turn.
   claim Site.make_move never failed
   claim never panics
+  claim @turns_played() == old @turns_played() + 1 and @players == old @players
+  claim if old @game is some(before) { @game is some(after) and follows(before, after) }
 
   // A computer player takes only its own turn, with its own view, and the foreman never takes it.
   claim before Site.make_move(_, _, mover, played) {
@@ -418,6 +420,9 @@ fn Site.begin_turn(edit self, edit mail: Mail) {
   claim never panics
   claim @turns_played() >= old @turns_played()
   claim @is_on_the_clock() or not @has_a_person()
+  claim @players == old @players and @settings == old @settings
+  claim if old @game is some(before) { @game is some(after) and follows(before, after) }
+  claim every turn in old @turns_played()..@turns_played() { @is_unattended_on(turn) }
 
   while not @is_finished() and not @players[@started_game().to_move()].is_waited_for() {
     invariant if old @game is some(before) { @game is some(after) and follows(before, after) }

@@ -32,7 +32,7 @@ pub fn choose(view: View) -> Move {
 fn offers(view: View, outlook: Outlook, bites: [Bite]) -> List<Move> {
   proved require view.is_in_play(),
     outlook.floor == view.floor,
-    outlook.has_small_bounties(10_000_000)
+    outlook.has_small_bounties(imagined: 0)
   proved require bites == bites_in_reach(outlook.floor, outlook.wheel)
   claim never panics
   claim every move in result { view.allows(move) }
@@ -69,7 +69,7 @@ fn with_guessed_ore(take outlook: Outlook, view: View, number: Size) -> Outlook 
 
 // What the veteran gains on its rivals, summed over them, by this move and the turns that follow.
 fn lead_after(view: View, take outlook: Outlook, move: Move) -> Int {
-  proved require view.is_in_play(), outlook.has_small_bounties(10_000_000)
+  proved require view.is_in_play(), outlook.has_small_bounties(imagined: 0)
   proved require if move is :offer(coins, _) { coins <= 10_000_000 }
   claim never panics
   claim result.abs() <= 1 << 55
@@ -81,7 +81,7 @@ fn lead_after(view: View, take outlook: Outlook, move: Move) -> Int {
   }
 
   for turn in 1..min(rounds_ahead * view.crew_size, view.turns_left) {
-    invariant outlook.has_small_bounties(10_000_001) and lead.abs() <= turn * (1 << 50)
+    invariant outlook.has_small_bounties(imagined: 1) and lead.abs() <= turn * (1 << 50)
 
     if outlook.floor.all(height => height == 0) { break }
     digger = (view.seat + turn) % view.crew_size
@@ -95,9 +95,9 @@ fn lead_after(view: View, take outlook: Outlook, move: Move) -> Int {
 // Returns what the bite adds to the veteran's lead. A bounty's coins count as its sponsor's until
 // it's cleared, since they come back if it never is.
 fn imagine_bite(edit outlook: Outlook, view: View, digger: Seat, bite: Bite) -> Int {
-  proved require view.is_in_play(), outlook.has_small_bounties(10_000_001)
+  proved require view.is_in_play(), outlook.has_small_bounties(imagined: 1)
   claim never panics
-  claim outlook.has_small_bounties(10_000_001) and result.abs() <= 1 << 50
+  claim outlook.has_small_bounties(imagined: 1) and result.abs() <= 1 << 50
 
   floor = floor_after(outlook.floor, bite)
   mined = bite.blocks().sum(block => outlook.material(block).value)
