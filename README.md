@@ -8,7 +8,7 @@ Ore pays and dirt costs, and whoever clears the dirt may be handing the ore to t
 
 Each player connects with a line client, such as `nc 127.0.0.1 7000`, and types `join quarry ann`
 with the same site name and a name of their own. Then any of them types `start`. Many sites can
-play at once.
+play at once. On your own, type `join quarry ann`, `hire rex rookie` and `start`.
 
 `--turn-seconds N` sets the turn clock, from 1 to 600 (120 by default). `--seed N` deals the same
 hill in every game, for practice.
@@ -47,6 +47,8 @@ Everyone starts with 20 coins, and the richest after 36 turns wins. This is ann'
 | `dig h8` | take a ledge that's in reach |
 | `dig h8 h7` | take it, and then a block that touches it by a side or a corner and is a ledge by then |
 | `offer 4 h8 h7` | spend your turn setting aside 4 coins for whoever takes the last of those blocks (`*`). They come back if that's you, or nobody. On your next turn you have to dig |
+| `hire rex rookie`, `hire vi veteran` | give the next seat to a computer player, before the start |
+| `fire rex` | free its seat again, before the start |
 | `look`, `help` | see the board or the rules again |
 | `leave`, `quit` | give up your seat, and with `quit` hang up too |
 | `rejoin SITE KEY` | get your seat back, with the key that you were given at the start |
@@ -56,6 +58,27 @@ that only she knew of. At the end the server lays the hill open, and shows the p
 the most profitable one that you could have dug together.
 
 If your time runs out or you leave, a foreman digs for you.
+
+## Computer players
+A computer player has its own stake and samples, sees only what a person in its seat would, and moves
+at once.
+
+- **A rookie** takes the bite that gains most right now, counting bounties, and never offers.
+- **A veteran** tries each bite, and a bounty on each, on four guesses at the hidden ore. It plays two
+  rounds ahead as if everyone were a rookie, and makes the move that leaves it furthest ahead.
+
+This is how a veteran does on seeds 1 to 100, taking each seat in turn with rookies in the rest
+(src/veteran.tests). Its way of playing was chosen on seeds 101 to 400.
+
+| Players | Games | Won outright | Required |
+|-|-|-|-|
+| 2 | 200 | 193 (96.5%) | 75% |
+| 3 | 300 | 236 (78.7%) | 45% |
+| 4 | 400 | 217 (54.3%) | 35% |
+
+In 888 of those 900 games (98.7%), someone collected a bounty that it offered. With three veterans to
+follow, a person's move was answered in a median of 0.6 ms over 2,700 moves, and at worst in 2.1 ms.
+The worst was 7 ms while 1,990 other such games were running out of time.
 
 ## What's proved
 For every hill and every sequence of moves:
@@ -85,11 +108,21 @@ For every hill and every sequence of moves:
   games. Neither covers how long a reply takes, or what could be guessed from how hills are made.
 - **The clock.** Each turn gets one turn's time, and nothing that happens at a site moves the
   deadline while that turn lasts. A site that's checked after its deadline ends the turn, and it
-  never waits for a player whom it counts as gone. The foreman picks the most valuable block in
-  reach, and is never refused. Once a turn has ended, it plays on only for those who are gone. You
-  count as gone only if you've left, or have been cut off for a whole turn's time (src/site.stet,
-  src/foreman.stet). That the hall checks every site each second, and that a player who stays away
-  is given up on, are only tested (src/turn_clock.tests).
+  never waits for a player whom it counts as gone, while a person is left. The foreman picks the most
+  valuable block in reach, and is never refused. Once a turn has ended, it plays on only for those who
+  are gone. You count as gone only if you've left, or have been cut off for a whole turn's time
+  (src/site.stet, src/foreman.stet). That the hall checks every site each second, and that a player
+  who stays away is given up on, are only tested (src/turn_clock.tests).
+- **Computer players.** In two games that differ only in ground hidden from its seat, and in where the
+  others drilled, a computer player makes the same move (src/privacy.stet). It always comes to a move,
+  the rulebook allows that move, and a rookie's is never an offer (src/computer.stet). A site plays
+  that move, on that player's own turn, and never the foreman's. While a person is left, it never
+  waits for a computer player, and once none is, it counts as finished. A computer player has no key,
+  nobody can take over its seat in a game, and its board is never drawn. `fire` removes just the
+  computer player that was named, and only before the start (src/site.stet). That no other message
+  gives its samples away is only tested (src/privacy.tests), and how long it thinks isn't covered. Also
+  only tested are hiring, that a rookie picks the bite that it should (against a plain rookie, in
+  src/computer.tests), and a veteran's strength and speed.
 - **Panics.** Applying a move to a game never panics. Nor does a site as it ends an overdue turn and
   draws the boards or the results (src/game.stet, src/site.stet).
 
@@ -106,5 +139,6 @@ its command and ends only that connection.
 ## Where the rest is
 In src/, talk.stet serves one connection, command.stet parses its lines, and hall.stet has what the
 connections share. site.stet runs one crew's game, geology.stet makes its hill, and screen.stet and
-report.stet draw it. main.tests plays against the whole server on a simulated network, and
-test/run.stet on a real one.
+report.stet draw it. computer.stet chooses a computer player's move, with outlook.stet and
+veteran.stet. main.tests and hiring.tests play against the whole server on a simulated network, and
+the scripts in test/ on a real one.
