@@ -1,7 +1,11 @@
 # Notes
 
 ## Open questions
-None.
+- Is it right that a price's net is only what the asker can see? The ticket asks for "what the listed
+  blocks come to", but the true figure would let anyone find buried ore by pricing block after block,
+  against rule 5. So a block that's hidden from the asker counts as the dirt that its shading shows.
+  With `--seed 7`, `price c5` nets +8 for ann, who drilled column c, and -8 for bob. All of the
+  ticket's cases come out as written.
 
 ## Rules that must always hold
 1. Nobody takes a block until all the blocks that it holds up are gone.
@@ -16,6 +20,9 @@ None.
 9. A computer player's samples are as private as a person's. Only its moves can give them away.
 10. A computer player never holds up a game: its move is always legal, and it never takes anyone
     else's turn.
+11. A price lists just what the slope rule demands. Taken in its order, each block is a ledge when it
+    comes up, and none could be left out.
+12. Asking a price changes nothing: not the turn, the clock, the hill or anyone's cash.
 
 ## Other rules that a player would notice
 - The server is for friends, and not for the open Internet. Anyone who knows a site's name can join it
@@ -26,6 +33,10 @@ None.
 - There's no passing. Haulage can put a player in debt, but a bounty can't.
 - A bounty may name any blocks that are still there, in reach or not, and several may name the same
   block. It can't be withdrawn. Whoever takes the last of its blocks gets all of it.
+- A price lists each block once, the highest level first and each level from left to right. Its net
+  ignores bounties, the wheel's reach and the turns left. Only the asker hears it, with no board.
+- If any word of a `price` is refused, nothing is priced. As in an offer, a missing or misspelled block
+  is refused first, even outside a game. Asking has no limit but the connection's pace.
 - Nothing lies beyond the first and last columns, so a block there holds up only two.
 - No ore is on the surface at the start. No two players drill the same column, and each strikes some ore.
 - Players who tie for the most cash share the win. The best pit digs nothing that gains nothing. It
