@@ -34,8 +34,7 @@ pub fn Outlook.new(view: View) -> Outlook {
   var ground: Ground = [[:soil; max_height]; width]
   for column in 0..width {
     for row in 0..max_height {
-      block = Block { column, level: row + 1 }
-      ground[column][row] = view.material(block) else geology.layer(view.surface, block)
+      ground[column][row] = view.apparent_material(Block { column, level: row + 1 })
     }
   }
 

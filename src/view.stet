@@ -3,6 +3,7 @@
 import ./bank { Bank, Seat, max_players }
 import ./block { Block, Column, Material, max_height, width }
 import ./game { Game, Move, shift_length }
+import ./geology
 import ./hill { Profile, stands }
 import ./wheel { can_bite }
 
@@ -20,6 +21,11 @@ pub data View {
 }
 
 pub fn View.material(self, block: Block) -> Material? { @known[block.column][block.level - 1] }
+
+// Takes a hidden block to be the dirt that the shading shows.
+pub fn View.apparent_material(self, block: Block) -> Material {
+  @material(block) else geology.layer(@surface, block)
+}
 
 // A block is hidden from a player while another lies on it, unless they drilled its column.
 pub spec fn is_hidden(game: Game, seat: Seat, block: Block) -> Bool {
