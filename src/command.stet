@@ -17,6 +17,7 @@ pub type Command =
   | fire(name: Text)
   | start
   | play(Move)
+  | price(List<Block>)
   | look
   | leave
   | help
@@ -40,6 +41,7 @@ pub fn parse(line: [u8]) -> Command {
       :play(:dig(Bite { first: parse_block(first), second: parse_block(second) }))
     }
     ["offer", coins, _, ..] => :play(:offer(parse_coins(coins), parse_blocks(words[2..])))
+    ["price", _, ..] => :price(parse_blocks(words[1..]))
     ["look"] => :look
     ["leave"] => :leave
     ["help"] => :help
@@ -49,6 +51,7 @@ pub fn parse(line: [u8]) -> Command {
     ["fire", ..] => fail Refusal.fire_usage
     ["dig", ..] => fail Refusal.dig_usage
     ["offer", ..] => fail Refusal.offer_usage
+    ["price"] => fail Refusal.price_usage
     else => fail Refusal.unknown_command
   }
 }

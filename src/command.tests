@@ -26,6 +26,12 @@ test "a bite names one block or two" {
   expect parse(each("dig", "dig a1 b1 c1")) fails :dig_usage
 }
 
+test "a price names one block or more" {
+  expect parse("PRICE a1 A1") == :price([Block { column: 0, level: 1 }])
+  expect parse("price a1 z9") fails :bad_block
+  expect parse("price") fails :price_usage
+}
+
 test "a hire gives a name and a grade" {
   expect parse("HIRE Rex Rookie") == :hire("rex", :rookie)
   expect parse("hire r:x rookie") fails :bad_name

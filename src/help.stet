@@ -27,6 +27,10 @@ pub fn rules() -> Text {
       offer 4 f6 g6    Set aside 4 coins for whoever takes the last of those blocks.
                        They come back if that's you, or nobody. Next turn, you dig.
 
+    At any time in a game, and without using your turn:
+      price c5 g6      List those blocks and all that must go first, with their net.
+                       Ground that you can't see counts as the dirt it looks like.
+
     A game needs two to four players. To get one, even on your own:
       join quarry ann  Take a seat at the site of that name.
       hire rex rookie  Give a seat to a computer player. A veteran is stronger.

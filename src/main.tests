@@ -56,7 +56,7 @@ test "of six who join at once, four get seats" with scenarios {
 // ## Playing
 
 // Starts a game, with nothing left for anyone to read.
-fn begin(names: [Str]) {
+pub fn begin(names: [Str]) {
   gather(names)
   _ = send(names[0], "start")
   for name in names[1..] { _ = receive(name) }

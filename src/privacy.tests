@@ -94,6 +94,8 @@ fn random_line(edit rng: Rng, game: Game) -> Text {
     "offer 1 {near}",
     "offer 2 {near} {far}",
     "offer 99 {far}",
+    "price {near}",
+    "price {far} {near}",
     "look",
     "help",
     "start",
@@ -186,7 +188,13 @@ fn watch(crew: [Grade?], game: Game) -> (List<Text>, Game) {
     var session = Session(crew, 0)
     hall.change_site("quarry", (site, mail) => start_with(edit site, edit mail, game, 0))
     for _ in 0..8 {
-      for action in [Action.types("look"), :reconnects, :rejoins, :waits(3.5s)] {
+      for action in [
+        Action.types("look"),
+        :types("price d1 j1"),
+        :reconnects,
+        :rejoins,
+        :waits(3.5s),
+      ] {
         session.act(Step { connection: 0, action })
       }
     }

@@ -7,6 +7,7 @@ pub table Refusal | message: Str {
   fire_usage      | "name a computer player, as in: fire rex"
   dig_usage       | "name one block or two, as in: dig f6 g5"
   offer_usage     | "give the coins and then the blocks, as in: offer 4 f6 g6"
+  price_usage     | "name one block or more, as in: price c5"
   bad_name        | "a name is 1 to 16 letters and digits"
   bad_block       | "a block is a column and a level, from a1 to m8"
   bad_coins       | "a bounty is a whole number of coins, at least 1"

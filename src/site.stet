@@ -4,6 +4,7 @@ import random
 import rate_limit { Bucket, BucketLimit }
 import sha256
 import ./bank { Seat, honors, max_players }
+import ./block { Block }
 import ./command { Name }
 import ./computer { Grade }
 import ./foreman
@@ -11,6 +12,7 @@ import ./game { Game, Move, shift_length }
 import ./geology
 import ./help
 import ./mail { ClientId, Mail }
+import ./price { Price }
 import ./refusal { Refusal }
 import ./report
 import ./screen
@@ -469,6 +471,11 @@ fn Site.show_board(self, edit mail: Mail, game: Game, client: ClientId) {
   seconds = max((deadline - Clock.monotonic()).ms().ceil_div(1000), 0)
   heading = "Turn {game.turns_played + 1} of {shift_length}, {seconds}s left"
   mail.tell(client, "\n{heading}\n{board}\n{prompt}")
+}
+
+pub fn Site.price(self, edit mail: Mail, client: ClientId, named: [Block]) {
+  game = @game else fail Refusal.not_started
+  mail.tell(client, Price(View(game, @seat_of(client)), named).line())
 }
 
 fn Site.announce(self, edit mail: Mail, text: Str) {

@@ -1,5 +1,6 @@
 // Plays many four-player games at once against the built server, over real sockets. Every player
-// offers a bounty on a line of the greatest length whenever they may.
+// offers a bounty on a line of the greatest length whenever they may, and asks the price of the
+// whole hill on another.
 //
 // It runs with the program's path in PROGRAM and a free port in PORT.
 import exec
@@ -41,12 +42,23 @@ fn play_game(port: net.Port, number: Int) {
     _ = read_field(edit player, "Turn {turn + 1} of")
     reach = read_field(edit player, "[In reach]: ")
     may_offer = read_field(edit player, "Your move:").contains("offer")
+    if turn < players { price_whole_hill(edit player) }  // Nothing has been dug yet.
     move = if may_offer { "offer 1 {reach.cut('(').0}".pad_end(1024) } else { "dig {reach[..2]}" }
     player.send("{move}\n")
     player.flush()
   }
 
   for edit player in crew { check_results(edit player) }
+}
+
+fn price_whole_hill(edit player: listener.Connection) {
+  foot = "abcdefghijklm".char_list().map(column => " {column}1").join("")
+  player.send("price{foot.repeat(26)}".pad_end(1024) + "\n")
+  price = read_field(edit player, "Price: ")
+  listed = price.cut(':').1 else panic("a price lists no blocks")
+  if listed.words().count() != number_at(price, 0) or not listed.ends_with(foot) {
+    panic("a price's list is cut short")
+  }
 }
 
 fn check_results(edit player: listener.Connection) {
