@@ -61,6 +61,7 @@ pub fn pit_value(terrain: Terrain, floor: Profile) -> Int {
 
 pub type Hill { pub readonly terrain: Terrain, pub readonly floor: Profile }
   claim is_safe_pit(@terrain, @floor)
+  claim is_gentle(@floor)
 
 pub fn Hill.new(terrain: Terrain) -> Hill { Hill { terrain, floor: terrain.surface } }
 

@@ -5,6 +5,7 @@ import net
 import tasks
 import server/listener
 import ./hall { Shared }
+import ./price
 import ./privacy
 import ./screen
 import ./site { Settings }
@@ -21,6 +22,9 @@ data Options is cli.Cli {
 
 // There's no other way to draw a player's samples.
 claim never uses screen.board except [site.Site.show_board]
+
+// A price goes by their samples too.
+claim never uses price.Price.new except [site.Site.price]
 
 // The exit code is 2 for a bad option, and 1 for any other failure.
 fn main() {

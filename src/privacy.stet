@@ -5,6 +5,8 @@ import ./block { Block, max_height, width }
 import ./computer { Grade }
 import ./foreman
 import ./game { Game, Move }
+import ./hill { is_gentle }
+import ./price { Price }
 import ./refusal { Refusal }
 import ./report
 import ./screen
@@ -59,6 +61,19 @@ proof fn same_blocks_make_the_same_map(one: View, other: View) {
       prove one.material(block) == other.material(block)
     }
   }
+}
+
+pub proof fn a_price_gives_nothing_away(one: Game, other: Game, viewer: Seat, named: List<Block>) {
+  require look_alike(one, other, viewer)
+  claim answer(View(one, viewer), named) == answer(View(other, viewer), named)
+
+  same_blocks_make_the_same_map(View(one, viewer), View(other, viewer))
+}
+
+fn answer(view: View, named: [Block]) -> Text {
+  proved require is_gentle(view.floor)
+
+  Price(view, named).line() catch refusal { return refusal.message }
 }
 
 // The foreman is handed the absent player's view, and the whole crew sees what it digs.

@@ -11,6 +11,7 @@ import ./foreman
 import ./game { Game, Move, shift_length }
 import ./geology
 import ./help
+import ./hill { stands }
 import ./mail { ClientId, Mail }
 import ./price { Price }
 import ./refusal { Refusal }
@@ -474,6 +475,20 @@ fn Site.show_board(self, edit mail: Mail, game: Game, client: ClientId) {
 }
 
 pub fn Site.price(self, edit mail: Mail, client: ClientId, named: [Block]) {
+  claim succeeds
+    == (@game is some(game) and every block in named { stands(game.hill.floor, block) })
+  claim if fails { mail == old mail }
+
+  // The asker gets one letter, with the price by their own view. Nobody else gets anything.
+  claim Mail.tell.calls.size == if succeeds { 1 } else { 0 }
+  claim before Price.new(seen, blocks) {
+    @game is some(game) and seen == View(game, @seat_of(client)) and blocks == named
+  }
+
+  claim before Mail.tell(_, receiver, text) {
+    receiver == client and any Price.new returned quoted { text == quoted.line() }
+  }
+
   game = @game else fail Refusal.not_started
   mail.tell(client, Price(View(game, @seat_of(client)), named).line())
 }

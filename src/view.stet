@@ -24,6 +24,8 @@ pub fn View.material(self, block: Block) -> Material? { @known[block.column][blo
 
 // Takes a hidden block to be the dirt that the shading shows.
 pub fn View.apparent_material(self, block: Block) -> Material {
+  claim if @material(block) is some(seen) { result == seen } else { not result.is_ore() }
+
   @material(block) else geology.layer(@surface, block)
 }
 
