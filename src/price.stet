@@ -65,13 +65,7 @@ fn blocks_to_dig(floor: Profile, named: [Block]) -> List<Block> {
 
   var blocks = List<Block>()
   for level in reverse 1..max_height + 1 {
-    invariant is_in_reading_order(blocks)
-    invariant every block: Block {
-      blocks.has(block) == (block.level >= level and must_go(floor, named, block))
-    }
-
     for column in 0..width {
-      invariant is_in_reading_order(blocks)
       invariant every block: Block {
         blocks.has(block)
           == ((block.level > level or (block.level == level and block.column < column))

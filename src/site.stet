@@ -406,6 +406,7 @@ fn Site.move_unattended(edit self, edit mail: Mail) {
   seat = @started_game().to_move()
   view = View(@started_game(), seat)
   move: Move = if @players[seat].presence is :computer(grade) {
+    // What its view allows, the game allows too.
     proof computer.its_move_is_legal(grade, @started_game())
     computer.choose(grade, view)
   } else {
