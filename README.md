@@ -47,11 +47,15 @@ Everyone starts with 20 coins, and the richest after 36 turns wins. This is ann'
 | `dig h8` | take a ledge that's in reach |
 | `dig h8 h7` | take it, and then a block that touches it by a side or a corner and is a ledge by then |
 | `offer 4 h8 h7` | spend your turn setting aside 4 coins for whoever takes the last of those blocks (`*`). They come back if that's you, or nobody. On your next turn you have to dig |
+| `price i6`, `price i6 k4` | list those blocks and all that have to go before them, with their net. Ask on anyone's turn: it costs nothing, and only you hear the answer |
 | `hire rex rookie`, `hire vi veteran` | give the next seat to a computer player, before the start |
 | `fire rex` | free its seat again, before the start |
 | `look`, `help` | see the board or the rules again |
 | `leave`, `quit` | give up your seat, and with `quit` hang up too |
 | `rejoin SITE KEY` | get your seat back, with the key that you were given at the start |
+
+Here ann's `price i6` gets `Price: 4 blocks, net +5: h8 h7 i7 i6`. A price counts a block that you
+can't see as the dirt that its shading shows, so bob is told `net -4` for the same blocks.
 
 If bob types `dig l5` and cy takes the bounty with `dig h8 h7`, ann has `dig i7 i6`, and the copper
 that only she knew of. At the end the server lays the hill open, and shows the pit that you dug and
@@ -106,6 +110,14 @@ For every hill and every sequence of moves:
   That mail reaches its address, and that no other message gives away ground, holes or a key, is only
   tested: src/privacy.tests compares all that the hall sends to a player or an outsider in two such
   games. Neither covers how long a reply takes, or what could be guessed from how hills are made.
+- **Prices.** In a game, a price is given exactly when all the named blocks stand. It lists them and
+  just what the slope rule demands, once each, from the top down and from left to right. In that order
+  each block is a ledge when it comes up, and any that wasn't named is held up by another in the list.
+  The net adds up the listed blocks: each that you can see at its value, and any other as dirt
+  (src/price.stet, src/view.stet). The answer is the same in two games that differ only in what's
+  hidden from you (src/privacy.stet). A site addresses it to the asker alone, and can't change as it
+  answers (src/site.stet). That a hidden block counts as the right kind of dirt, and the wording of the
+  line, are only tested (src/price.tests, src/pricing.tests).
 - **The clock.** Each turn gets one turn's time, and nothing that happens at a site moves the
   deadline while that turn lasts. A site that's checked after its deadline ends the turn, and it
   never waits for a player whom it counts as gone, while a person is left. The foreman picks the most
@@ -139,6 +151,6 @@ its command and ends only that connection.
 ## Where the rest is
 In src/, talk.stet serves one connection, command.stet parses its lines, and hall.stet has what the
 connections share. site.stet runs one crew's game, geology.stet makes its hill, and screen.stet and
-report.stet draw it. computer.stet chooses a computer player's move, with outlook.stet and
-veteran.stet. main.tests and hiring.tests play against the whole server on a simulated network, and
-the scripts in test/ on a real one.
+report.stet draw it. price.stet prices a dig. computer.stet chooses a computer player's move, with
+outlook.stet and veteran.stet. main.tests, hiring.tests and pricing.tests play against the whole
+server on a simulated network, and the scripts in test/ on a real one.
