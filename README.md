@@ -85,68 +85,64 @@ follow, a person's move was answered in a median of 0.6 ms over 2,700 moves, and
 The worst was 7 ms while 1,990 other such games were running out of time.
 
 ## What's proved
-For every hill and every sequence of moves:
-- **Safe slopes.** A block is taken only once all the blocks that it holds up are gone
-  (src/hill.stet).
-- **Bounties.** A bounty comes out of cash that its sponsor has. It's paid exactly when another
-  player takes its last block, to that player, and never again. None is still open after the last
-  turn. Each player's cash is their stake, plus what they dug, plus the bounties that they won, less
-  those that they offered and didn't get back (src/bank.stet, src/game.stet).
-- **Moves.** A move is accepted exactly when src/rulebook.stet allows it, which covers whose turn it
-  is, the game's end, the wheel's reach, the shape of a bite and what may be offered. A dig takes
-  just the blocks that were named, on its digger's account. An offer leaves the hill and the wheel
-  alone, and a refused move changes nothing. While a block is left, some ledge is in reach
-  (src/game.stet, src/wheel.stet, src/site.stet).
-- **The best pit** obeys the same slope rule, and no pit that obeys it has a greater net value. The
-  two pits that are passed on to be drawn are the crew's and such a best one (src/best_pit.stet,
-  src/report.stet). The pictures, figures and winners in the text are only tested, by reading them
-  back from whole games (src/results.tests).
-- **Samples.** Take two games that differ only in ground that's hidden from you, and in where the
-  others drilled. Your board is the same in both, and so are the foreman's choice and the refusal of
-  anyone's move. A move and its report show nothing more than the blocks that it takes or lays bare
-  (src/privacy.stet). The map that your board is drawn from is true (src/view.stet), and the results
-  are drawn only once the game is over (src/report.stet). Your board is addressed only to the
-  connection that has your seat, and `rejoin` hands a seat over only for its key (src/site.stet).
-  That mail reaches its address, and that no other message gives away ground, holes or a key, is only
-  tested: src/privacy.tests compares all that the hall sends to a player or an outsider in two such
-  games. Neither covers how long a reply takes, or what could be guessed from how hills are made.
-- **Prices.** In a game, a price is given exactly when all the named blocks stand. It lists them and
-  just what the slope rule demands, once each, from the top down and from left to right. In that order
-  each block is a ledge when it comes up, and any that wasn't named is held up by another in the list.
-  The net adds up the listed blocks: each that you can see at its value, and any other as dirt
-  (src/price.stet, src/view.stet). The answer is the same in two games that differ only in what's
-  hidden from you (src/privacy.stet). A site addresses it to the asker alone, and can't change as it
-  answers (src/site.stet). That a hidden block counts as the right kind of dirt, and the wording of the
-  line, are only tested (src/price.tests, src/pricing.tests).
-- **The clock.** Each turn gets one turn's time, and nothing that happens at a site moves the
-  deadline while that turn lasts. A site that's checked after its deadline ends the turn, and it
-  never waits for a player whom it counts as gone, while a person is left. The foreman picks the most
-  valuable block in reach, and is never refused. Once a turn has ended, it plays on only for those who
-  are gone. You count as gone only if you've left, or have been cut off for a whole turn's time
-  (src/site.stet, src/foreman.stet). That the hall checks every site each second, and that a player
-  who stays away is given up on, are only tested (src/turn_clock.tests).
-- **Computer players.** In two games that differ only in ground hidden from its seat, and in where the
-  others drilled, a computer player makes the same move (src/privacy.stet). It always comes to a move,
-  the rulebook allows that move, and a rookie's is never an offer (src/computer.stet). A site plays
-  that move, on that player's own turn, and never the foreman's. While a person is left, it never
-  waits for a computer player, and once none is, it counts as finished. A computer player has no key,
-  nobody can take over its seat in a game, and its board is never drawn. `fire` removes just the
-  computer player that was named, and only before the start (src/site.stet). That no other message
-  gives its samples away is only tested (src/privacy.tests), and how long it thinks isn't covered. Also
-  only tested are hiring, that a rookie picks the bite that it should (against a plain rookie, in
-  src/computer.tests), and a veteran's strength and speed.
-- **Panics.** Applying a move to a game never panics. Nor does a site as it ends an overdue turn and
-  draws the boards or the results (src/game.stet, src/site.stet).
+These rules are proved for every hill and every sequence of moves. The proofs are about one site and
+its game. What lies between that and your screen is [only tested](#whats-only-tested).
 
-The proofs take the blocks' values, `holds_up`, `stands` and `Terrain.material` as definitions. They
-assume that the hall hands a site only its own players, and closes it once it's finished, which is
-only tested (src/hall.tests).
+- **Safe slopes.** A block is taken only once all the blocks that it holds up are gone (src/hill.stet).
+- **Bounties.** A bounty comes out of cash that its sponsor has. It's paid once, exactly when another
+  player takes its last block, and to that player. None is still open after the last turn
+  (src/bank.stet, src/game.stet).
+- **Cash.** Your cash is your stake, plus what you dug, plus the bounties that you won, less those that
+  you offered and didn't get back (src/bank.stet, src/game.stet).
+- **Moves.** A move is accepted exactly when the rules above allow it, and a refused move changes
+  nothing. A dig takes just the blocks that you named, on your account. An offer leaves the hill and the
+  wheel alone. While a block is left, some ledge is in reach (src/rulebook.stet, src/game.stet,
+  src/wheel.stet, src/site.stet).
+- **The best pit** obeys the slope rule, and no pit that obeys it is worth more. It ignores the number
+  of turns and the wheel's reach, so on a rare hill no crew can match it. The results come only once the
+  game is over (src/best_pit.stet, src/report.stet).
+- **Secrets.** Your board, your prices, the foreman's choice and the refusal of a move never depend on
+  ground that's hidden from you, or on where the others drilled. A move and its report show only the
+  blocks that it takes or lays bare (src/privacy.stet). Your board and your prices are addressed to you
+  alone, and `rejoin` hands over a seat only for its key (src/site.stet).
+- **Prices.** In a game, you get a price exactly when all the blocks that you name are still there. It
+  lists them and just what the slope rule demands, once each, from the top down and from left to right.
+  Its net counts each block that you can see at its true value and any other as dirt, so the real net
+  may be higher. Answering changes nothing at the site (src/price.stet, src/view.stet, src/site.stet).
+- **The clock.** Each turn gets the same time, and nothing that anyone does adds to it. A turn that's
+  found to be overdue is ended. The foreman then takes the most valuable single block in reach, which
+  is always a legal move (src/site.stet, src/foreman.stet).
+- **Absent players.** In a game, you count as gone only if you've left, or have been marked as cut off
+  for a whole turn's time. The game never waits for a person who is gone, and waits for every other
+  (src/site.stet). There's one exception, outside the proofs: a server that already has 2,000 sites
+  makes room for another by dropping a game whose people are all cut off.
+- **Computer players** never cheat: a move doesn't depend on ground that's hidden from that player, or
+  on where the others drilled (src/privacy.stet). Each always finds a legal move, and a rookie never
+  offers (src/computer.stet). It moves on its own turn, with no wait and no foreman. Nobody can take its
+  seat in a game or see its board, and it can't keep a game going with no person left. `fire` removes
+  just the one that was named, and only before the start (src/site.stet).
+- **Panics.** Applying a move, ending an overdue turn, and drawing a board or the results never panic
+  (src/game.stet, src/site.stet). Other code might. The server's libraries should then undo the command
+  and end only that connection, which this project neither proves nor tests.
 
-It's proved that every line goes through its connection's pacing (src/talk.stet). The pace itself,
-and the other limits on connections, joins and rejoins, are only tested. So are reading commands,
-drawing boards, delivering text, making keys, that the right key is accepted, making hills, and that
-the best pit is the smallest of its value. It isn't proved that nothing else panics. A panic undoes
-its command and ends only that connection.
+The proofs take the blocks' values, `holds_up`, `stands` and `Terrain.material` as definitions.
+
+### What's only tested
+- **What you type and read.** Reading a command, and passing it to the right site as the right
+  player's. Delivering the answer. The pictures, wording and figures of boards, prices and results,
+  including who won, and which kind of dirt a hidden block counts as.
+- **Other ways for a secret to get out.** That no other message gives away ground, samples or a key,
+  whether a person's or a computer player's (src/privacy.tests).
+- **Time and connections.** That each site's clock is checked every second, that only a player who
+  really is cut off is marked so, and that one who stays away is given up on (src/turn_clock.tests).
+  That a site closes when it's finished (src/hall.tests).
+- **Limits and keys.** The limits on connections, lines, joins and rejoins, though it's proved that no
+  line skips its connection's pacing (src/talk.stet). Making keys, and that the right key is accepted.
+- **The rest of the game.** Making hills, hiring, that a rookie picks the bite that it should, a
+  veteran's strength and speed, and that the best pit is the smallest of its value.
+
+Neither proofs nor tests cover what you could guess of hidden ground from other players' moves, from how
+long a reply takes, or from how hills are made.
 
 ## Where the rest is
 In src/, talk.stet serves one connection, command.stet parses its lines, and hall.stet has what the
