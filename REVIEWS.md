@@ -44,3 +44,46 @@ The ticket for computer players settled these, and they're still so:
 Two slips were made in a scratch copy. Each left all 219 claims proved, and the tests caught each:
 a hang-up that also marks another player as cut off, and a `price` that also gives up the asker's seat.
 So who counts as cut off, and what the hall does with a command, are only tested.
+
+## 2027-01-08, at 324a33a
+**No bug was found.** This review looked where the one above didn't, on the built server, over TCP and
+in real time.
+
+- **Silence.** Connections were closed after an hour, at no site, in a crew and in a game, and after two
+  minutes in the middle of a line. Messages from the server put off neither.
+- **A client that stops reading** was dropped after a minute in which nothing could be sent to it. Its
+  key took the seat back, both while the old connection was stuck and after it was dropped.
+- **Crews and seats.** Six connections at a time made 108,000 random joins, hires, firings, starts, digs,
+  leaves, hang-ups and rejoins at two sites. A separate model agreed on who heard what, whose turn it was
+  and when a site closed. That covered 713 games, 40 of them to the end, and 3,381 rejoins. Nobody was
+  shown another seat's samples.
+- **A full server.** With 2,000 connections, newcomers replaced only the two that hadn't sent a whole
+  line, and the next was turned away. With 2,000 sites, a new one replaced the deserted game with fewer
+  turns. A shutdown then said goodbye to all 2,000 in 0.1 s.
+- **Long use.** Four connections played 374 games in a row, with bounties on the whole hill, and the
+  server stayed under 4 MB. With such bounties and three veterans to follow, the slowest of 1,800 moves
+  was answered in 2.4 ms.
+- **Broken input.** A move cut short by a hang-up or a reset is never played, and a whole one is. Also
+  tried: piped commands, lines after `quit`, moves still queued when a seat is taken over, first lines
+  that resemble HTTP or telnet, a server paused for four turns' time, extreme seeds, bad options, a busy
+  port and README.md's example.
+- **Not tried:** the limit on one Internet address, which doesn't apply to loopback, and guessing hidden
+  ground from other players' moves or from how long a reply takes.
+
+### For the owner to decide
+None of these breaks a written rule. The questions in the review above are still open too.
+
+1. **A player who walks away but stays connected is waited for on every turn.** With
+   `--seed 7 --turn-seconds 2`, bob typed nothing after joining, and ann waited out all 18 of his turns. On
+   the default clock that's 36 minutes, where a player who is cut off is given up on after a turn or two.
+   Nor can the crew remove such a player before the start.
+2. **With `--seed`, a player can see the whole hill during a game.** On turn 1 against ann, bob opened a
+   second connection and played a rookie at another site. Its results showed all of the ore in their own
+   game, and a script got them in under a second. README.md says that `--seed` is for practice, but not
+   that it undoes the secret samples.
+3. **An incomplete `rejoin` is called an unknown command.** `rejoin SITE` and `rejoin KEY` each get
+   `No: that isn't a command. Type help for a list.`, perhaps while the player's clock runs. `join`,
+   `hire`, `fire`, `dig`, `offer` and `price` each show how to type them.
+4. **A full server turns away a player with a good key.** If the server still thinks that her old
+   connection is alive, that one keeps its place among the 2,000, and her new one gets
+   `Goodbye: the server is full.`
