@@ -1,5 +1,5 @@
 // Has a crew come, go and stall at random, and compares the hall with a plain model of the clock.
-import random
+import random { Rng }
 import tasks
 import ./command { Command }
 import ./computer { Grade }
@@ -80,31 +80,79 @@ fn attempt(client: ClientId, command: Command) {
   hall.run(client, command) catch _ {}
 }
 
+// Starts a game. Returns a connection for each seat, and who is in it.
+fn start_game(edit rng: Rng, has_computers: Bool) -> (List<ClientId>, List<Presence>) {
+  clients = List.filled_by(rng.between(2, 4), _ => hall.connect())
+  var crew = List.filled(clients.size, Presence.here)
+  for seat, client in clients {
+    if has_computers and seat > 0 and rng.chance(0.6) {
+      hall.run(clients[0], :hire("p{seat}", Grade.all[rng.below(Grade.all.size)]))
+      crew[seat] = :computer
+    } else {
+      hall.run(client, :join("quarry", "p{seat}"))
+    }
+  }
+
+  hall.run(clients[0], :start)
+  (clients, crew)
+}
+
+fn random_action(edit rng: Rng, idleness: F64) -> Action {
+  if rng.chance(idleness) { :waits } else { Action.all[rng.below(Action.all.size)] }
+}
+
 test "turns end when a plain model says, however the crew comes, goes and stalls" (seed: Int) {
   has_computers = each(false, true)
+  idleness = each(0.3, 0.8)
   with Shared = hall.new(Settings { seed, turn_time: Duration.from_ms(turn_ms) }) {
     var rng = random.new(seed)
-    var clients = List.filled_by(rng.between(2, 4), _ => hall.connect())
-    var model = Model { crew: List.filled(clients.size, Presence.here) }
-    for seat, client in clients {
-      if has_computers and seat > 0 and rng.chance(0.6) {
-        hall.run(clients[0], :hire("p{seat}", Grade.all[rng.below(Grade.all.size)]))
-        model.crew[seat] = :computer
-      } else {
-        hall.run(client, :join("quarry", "p{seat}"))
-      }
-    }
-
-    hall.run(clients[0], :start)
-
+    var (clients, crew) = start_game(edit rng, has_computers)
+    var model = Model { crew }
     while model.is_open() {
       expect hall.find_site("quarry")?.turns_played() == model.turns_played
       seat = rng.below(clients.size)
-      action = if rng.chance(0.3) { Action.waits } else { Action.all[rng.below(Action.all.size)] }
+      action = random_action(edit rng, idleness)
       act(edit clients[seat], seat, action)
       model.act(seat, action)
     }
 
     expect hall.find_site("quarry") is none
+  }
+}
+
+// ## What mustn't happen, whatever the model says
+
+// One seat's turns that have run out since it last moved or rejoined, and how many of those kept
+// another person waiting while both were connected.
+data Lapse { missed: Int = 0, waited_out: Int = 0 }
+
+test "a stall costs others two turns at most, and only a stall costs a seat" (seed: Int) {
+  with Shared = hall.new(Settings { seed, turn_time: Duration.from_ms(turn_ms) }) {
+    var rng = random.new(seed)
+    var (clients, _) = start_game(edit rng, rng.chance(0.5))
+    var lapses = List.filled(clients.size, Lapse {})
+    while hall.find_site("quarry") is some(before) {
+      seat = rng.below(clients.size)
+      action = random_action(edit rng, 0.7)
+      act(edit clients[seat], seat, action)
+      after = hall.find_site("quarry") else break
+
+      has_turn_ended = after.turns_played() > before.turns_played()
+      if action is :rejoins or (action is :digs and has_turn_ended) { lapses[seat] = Lapse {} }
+      if action is not :waits { continue }
+
+      late = whole_game(before).to_move()
+      connected = before.clients()
+      if has_turn_ended {
+        lapses[late].missed += 1
+        if connected.has(clients[late]) and connected.size > 1 { lapses[late].waited_out += 1 }
+        expect lapses[late].waited_out <= 2
+      }
+
+      for unseated in connected.filter(client => not after.clients().has(client)) {
+        expect unseated == clients[late] and lapses[late].missed >= 2
+        expect not after.clients().is_empty()
+      }
+    }
   }
 }
