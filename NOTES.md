@@ -1,6 +1,9 @@
 # Notes
 
 ## Open questions
+- Should a player keep their seat when their second missed turn in a row is the game's last? The
+  ticket makes no exception, so they leave, don't see the results, and are given a `rejoin` line for
+  a site that has just closed.
 - Is it right that a price's net is only what the asker can see? The ticket asks for "what the listed
   blocks come to", but the true figure would let anyone find buried ore by pricing block after block,
   against rule 5. So a block that's hidden from the asker counts as the dirt that its shading shows.
@@ -14,7 +17,9 @@
 4. The pit shown at the end obeys the same slope rule, and no such pit is worth more.
 5. Nobody sees buried ground during a game, except in their own drill samples.
 6. Only the player whose turn it is can move, and a refused move changes nothing.
-7. Nobody can hold up a game by stalling or walking away.
+7. Nobody can hold up a game by stalling or walking away. A person who stops playing makes another
+   connected person wait out two of their turns in a row at most, unless they rejoin or are cut off.
+   Nobody who moves in time loses their seat for missing turns.
 8. A computer player never cheats. In two games that differ only in ground hidden from its seat, and
    in where the others drilled, it makes the same move.
 9. A computer player's samples are as private as a person's. Only its moves can give them away.
@@ -48,6 +53,7 @@
 - A player who is cut off is waited for until a turn of theirs runs out when they've been away for at
   least a turn's time. After that, or after `leave`, the foreman moves for them at once until they
   rejoin. Before the start, being cut off gives up the seat.
+- Turns that a player misses with nobody else connected still count toward two in a row.
 - A site closes when its game ends or no person is left to wait for, whatever computer players it has.
   Its keys then stop working, so a player who is away at the end doesn't see the results.
 - Rejoining takes the seat from any connection that still has it. Keys travel in plain text.

@@ -63,6 +63,10 @@ the most profitable one that you could have dug together.
 
 If your time runs out or you leave, a foreman digs for you.
 
+If it runs out on two or more of your turns in a row, and another person at the site is connected,
+you give up your seat as if you'd typed `leave`, and are told how to `rejoin`. Only an accepted move
+or a rejoin starts the count again.
+
 ## Computer players
 A computer player has its own stake and samples, sees only what a person in its seat would, and moves
 at once.

@@ -156,8 +156,13 @@ pub fn keep_time() {
 fn end_overdue_turn(name: Name) {
   change((hall, mail) => {
     if hall.sites.has(name) {
-      // allow(slow-guard): it looks at four players and 13 columns
-      hall.update_site(name, site => site.end_turn_if_overdue(edit mail, Clock.monotonic()))
+      var idler: ClientId? = none
+      hall.update_site(name, site => {
+        // allow(slow-guard): it looks at four players and 13 columns
+        idler = site.end_turn_if_overdue(edit mail, Clock.monotonic())
+      })
+
+      if idler is some(client) { hall.unseat(client) }
     }
   })
 }

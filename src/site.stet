@@ -41,6 +41,7 @@ data Player {
   key: Text?,  // Whoever has it can take the seat. A computer player has none.
   presence: Presence,
   rejoins: Bucket,  // Each seat has its own, or one player could keep another out.
+  has_missed_turn: Bool = false,  // since they last moved or rejoined
 }
 
 fn Player.client(self) -> ClientId? {
@@ -67,7 +68,9 @@ pub type Site {
   claim every pub method {
     if old @game is not none {
       every seat, was in old @players {
-        @players[seat] == was or (was.key is not none and @players[seat].key == was.key)
+        @players[seat].name == was.name
+          and @players[seat].key == was.key
+          and (was.key is not none or @players[seat].presence == was.presence)
       }
     }
   }
@@ -177,6 +180,11 @@ fn Site.seat_of(self, client: ClientId) -> Seat {
     else panic("the hall passes on only a site's own clients")
 }
 
+// What a person types to get their seat back.
+fn Site.rejoin_line(self, seat: Seat) -> Text {
+  "rejoin {@name} {@players[seat].key else panic("every person has a key")}"
+}
+
 fn Site.started_game(self) -> read Game {
   proved require @game is not none
   claim never panics
@@ -252,6 +260,7 @@ pub fn Site.rejoin(edit self, edit mail: Mail, client: ClientId, key: Str) -> Cl
   }
 
   @players[seat].presence = :here(client)
+  @players[seat].has_missed_turn = false
   @announce(edit mail, "* {@players[seat].name} is back.")
   @look(edit mail, client)
   displaced
@@ -318,8 +327,7 @@ fn Site.begin_shift(edit self, edit mail: Mail, take game: Game) {
   @announce(edit mail, "* The shift begins. The order is {@crew()}.")
   @announce(edit mail, help.legend())
   for client in @clients() {
-    key = @players[@seat_of(client)].key else panic("every person has a key")
-    mail.tell(client, "If you're cut off, come back with: rejoin {@name} {key}")
+    mail.tell(client, "If you're cut off, come back with: {@rejoin_line(@seat_of(client))}")
   }
 
   @begin_turn(edit mail)
@@ -336,7 +344,9 @@ pub fn Site.play(edit self, edit mail: Mail, client: ClientId, move: Move) {
 
   claim if fails { self == old self and mail == old mail }
 
-  @make_move(edit mail, @seat_of(client), move)
+  seat = @seat_of(client)
+  @make_move(edit mail, seat, move)
+  @players[seat].has_missed_turn = false
   prove @turns_played() == old @turns_played() + 1  // Without this, the search is a long one.
   @begin_turn(edit mail)
 }
@@ -355,7 +365,8 @@ pub fn Site.is_overdue(self, now: MonotonicTime) -> Bool {
   @deadline is some(deadline) and deadline <= now
 }
 
-pub fn Site.end_turn_if_overdue(edit self, edit mail: Mail, now: MonotonicTime) {
+// Returns the client that has lost its seat for missing turns, if any.
+pub fn Site.end_turn_if_overdue(edit self, edit mail: Mail, now: MonotonicTime) -> ClientId? {
   require not @is_finished()
   claim never panics  // Its change would be undone, and the game stuck on this turn.
   claim if old @deadline is some(deadline) and now >= deadline {
@@ -364,20 +375,36 @@ pub fn Site.end_turn_if_overdue(edit self, edit mail: Mail, now: MonotonicTime) 
     self == old self
   }
 
-  // Nobody is given up on until they've had a whole turn's time to come back.
+  // Nobody is given up on until they've had a whole turn's time to come back, or missed two turns.
   claim every seat, was in old @players {
-    @players[seat] == was or (was.presence is :away(since) and now - since >= @settings.turn_time)
+    @players[seat].presence == was.presence
+      or (was.presence is :away(since) and now - since >= @settings.turn_time)
+      or (was.presence is :here(client) and was.has_missed_turn and result == client)
   }
 
-  if not @is_overdue(now) { return }
+  if not @is_overdue(now) { return none }
 
   seat = @started_game().to_move()
   if @players[seat].presence is :away(since) and now - since >= @settings.turn_time {
     @players[seat].presence = :gone
   }
 
+  idler = if @players[seat].has_missed_turn and @clients().size > 1 {
+    @players[seat].client()
+  } else {
+    none
+  }
+
+  if idler is some(client) {
+    @announce(edit mail, "* {@players[seat].name} has missed too many turns, and leaves.")
+    mail.tell(client, "Come back with: {@rejoin_line(seat)}")
+    @players[seat].presence = :gone
+  }
+
+  @players[seat].has_missed_turn = true
   @move_unattended(edit mail)
   @begin_turn(edit mail)
+  idler
 }
 
 // Takes a turn that no person will. A computer player makes its own move, and the foreman stands in

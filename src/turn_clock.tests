@@ -13,7 +13,13 @@ const turn_ms = 4000
 type Action = digs | looks | leaves | hangs_up | rejoins | waits
 type Presence = here | away(since_ms: Int) | gone | computer
 
-data Model { crew: List<Presence>, turns_played: Int = 0, now_ms: Int = 0, due_ms: Int = turn_ms }
+data Model {
+  crew: List<Presence>,
+  missed_in_a_row: [Int; 4] = [0; 4],
+  turns_played: Int = 0,
+  now_ms: Int = 0,
+  due_ms: Int = turn_ms,
+}
 
 fn Model.on_turn(self) -> Int { @turns_played % @crew.size }
 
@@ -27,25 +33,37 @@ fn Model.end_turn(edit self) {
   @due_ms = @now_ms + turn_ms
 }
 
+fn Model.run_out_of_time(edit self) {
+  late = @on_turn()
+  @missed_in_a_row[late] += 1
+  if @crew[late] is :away(since_ms) and since_ms + turn_ms <= @now_ms { @crew[late] = :gone }
+  if @crew[late] is :here and @missed_in_a_row[late] >= 2 {
+    if @crew.count(player => player is :here) >= 2 { @crew[late] = :gone }
+  }
+
+  @end_turn()
+}
+
 fn Model.act(edit self, seat: Int, action: Action) {
   is_here = @crew[seat] is :here
   match action {
-    :digs => if is_here and seat == @on_turn() { @end_turn() }
+    :digs => if is_here and seat == @on_turn() {
+      @missed_in_a_row[seat] = 0
+      @end_turn()
+    }
     :looks => {}
     :leaves => if is_here {
       @crew[seat] = :gone
       if seat == @on_turn() { @end_turn() }
     }
     :hangs_up => if is_here { @crew[seat] = :away(@now_ms) }
-    :rejoins => if @crew[seat] is not :computer { @crew[seat] = :here }
+    :rejoins => if @crew[seat] is not :computer {
+      @crew[seat] = :here
+      @missed_in_a_row[seat] = 0
+    }
     :waits => {
       @now_ms += 1000  // The hall looks at the clock once in each wait, after a second.
-      if @now_ms >= @due_ms {
-        late = @on_turn()
-        if @crew[late] is :away(since_ms) and since_ms + turn_ms <= @now_ms { @crew[late] = :gone }
-        @end_turn()
-      }
-
+      if @now_ms >= @due_ms { @run_out_of_time() }
       @now_ms += 500
     }
   }
