@@ -1,4 +1,5 @@
 // Lets turns run out against the whole server.
+import tasks
 import server/scenarios { close, wait, write_bytes }
 import ./main { begin, field, gather, receive, send, with_settings }
 
@@ -87,5 +88,84 @@ test "turns that were missed with nobody else connected count once someone is" w
     for _ in 0..4 { expect time_out("ann").starts_with("* The foreman takes ") }
     _ = send("bob", rejoin)
     expect time_out("bob").starts_with("* ann has missed too many turns, and leaves.\n")
+  })
+}
+
+// ## A late move
+
+const too_late = "No: too late, the foreman took that turn. Check the board and try again.\n"
+
+// Lets ann's first turn against a rookie run out, and returns the line that brings her back.
+fn miss_a_turn_against_rex() -> Text {
+  gather(["ann"])
+  rejoin = field(send("ann", "hire rex rookie\nstart"), "come back with: ")
+  expect time_out("ann").contains("* ann digs e7 (soil -1).\n* rex digs c7 ")
+  rejoin
+}
+
+test "a move that comes just after the foreman's isn't played on the next turn" with scenarios {
+  with_server(() => {
+    _ = miss_a_turn_against_rex()
+    wait(4s)
+    for move in ["dig f7", "offer 10 h8"] { expect send("ann", move) == too_late }
+    board = send("ann", "look")
+    expect field(board, "Turn ") == "3 of 36, 116s left"
+    expect field(board, "Cash: ") == "ann 19, rex 19" and not board.contains("bounty")
+    wait(1.6s)
+    reply = send("ann", "dig f7")
+    expect reply.starts_with("* ann digs f7 ") and field(reply, "Turn ").starts_with("5 of")
+  })
+}
+
+test "on a short clock, a move is too late for only half a turn" with scenarios {
+  with_settings(["--seed", "7", "--turn-seconds", "4"], () => {
+    _ = miss_a_turn_against_rex()
+    wait(1s)
+    expect send("ann", "dig f7") == too_late
+    wait(1.8s)
+    expect send("ann", "dig f7").starts_with("* ann digs f7 ")
+  })
+}
+
+test "a late move is refused whoever's turn it is, and other seats play on" with scenarios {
+  with_server(() => {
+    begin(["ann", "bob"])
+    _ = time_out("ann")
+    expect send("ann", "dig f7") == too_late
+    expect send("bob", "dig c7").contains("* bob digs c7 ")
+    _ = receive("ann")
+    expect send("ann", "dig f7") == too_late
+  })
+}
+
+test "a late move that races another player's is never played" with scenarios {
+  with_server(() => {
+    begin(["ann", "bob"])
+    _ = time_out("ann")
+    lines = [("ann", "dig f7"), ("bob", "dig c7")]
+    replies = simulate(only: [], () => tasks.map(lines, ((name, line)) => send(name, line)))
+    expect (replies[0] + receive("ann")).contains(too_late)
+    expect field(send("ann", "look"), "Turn ").starts_with("3 of")
+  })
+}
+
+test "only a well-formed move is too late, and rejoining doesn't let it through" with scenarios {
+  with_server(() => {
+    rejoin = miss_a_turn_against_rex()
+    expect send("ann", "dig") == "No: name one block or two, as in: dig f6 g5.\n"
+    expect send("ann", "price h8") == "Price: 1 block, net -1: h8\n"
+    expect send("ann", "dig a1") == too_late
+    expect send("phone", rejoin).contains("* ann is back.")
+    expect send("phone", "dig f7") == too_late
+  })
+}
+
+test "a turn that the foreman takes for a player who left makes no move late" with scenarios {
+  with_server(() => {
+    gather(["ann", "bob"])
+    rejoin = field(send("ann", "start"), "come back with: ")
+    _ = send("ann", "leave\n{rejoin}")
+    _ = send("bob", "dig c7")
+    expect send("ann", "dig f7").contains("* ann digs f7 ")
   })
 }
