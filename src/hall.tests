@@ -31,6 +31,8 @@ pub fn change_site(name: Name, update: fn(edit Site, edit Mail)) {
   change((hall, mail) => hall.update_site(name, site => update(edit site, edit mail)))
 }
 
+pub fn check_clock(name: Name) { end_overdue_turn(name) }
+
 test "a deserted game is cleared away once each player has missed a turn" {
   hang_up(start_game("quarry"))
   _ = tasks.within(3m, keep_time)

@@ -3,6 +3,7 @@ import random { Rng }
 import tasks
 import ./command { Command }
 import ./computer { Grade }
+import ./game { Move }
 import ./hall { Shared }
 import ./mail { ClientId }
 import ./site { Settings, key_of, whole_game }
@@ -170,6 +171,51 @@ test "a stall costs others two turns at most, and only a stall costs a seat" (se
       for unseated in connected.filter(client => not after.clients().has(client)) {
         expect unseated == clients[late] and lapses[late].missed >= 2
         expect not after.clients().is_empty()
+      }
+    }
+  }
+}
+
+// Tries a move, and returns whether it was refused as too late. Then nothing may come of it.
+fn is_too_late(clients: [ClientId], seat: Int, move: Move) -> Bool {
+  before = hall.find_site("quarry").map(whole_game)
+  for client in clients { _ = hall.take_outbox(client) }
+  hall.run(clients[seat], :play(move)) catch refusal {
+    expect hall.find_site("quarry").map(whole_game) == before
+    expect not clients.any(client => hall.has_mail(client))
+    return refusal.message.starts_with("too late")
+  }
+
+  false
+}
+
+test "a move is too late just while it could be meant for a turn that ran out" (seed: Int) {
+  (turn_time, grace) = each((1s, 500ms), (5s, 2.5s), (10s, 5s), (11s, 5s), (600s, 5s))
+  with Shared = hall.new(Settings { seed, turn_time }) {
+    var rng = random.new(seed)
+    var (clients, _) = start_game(edit rng, rng.chance(0.5))
+    var ran_out = List.filled(clients.size, MonotonicTime.distant_past())
+    while hall.find_site("quarry") is some(site) {
+      game = whole_game(site)
+      seat = rng.below(clients.size)
+      match rng.below(10) {
+        0 => act(edit clients[seat], seat, [Action.leaves, :hangs_up][rng.below(2)])
+        1..=2 => act(edit clients[seat], seat, :rejoins)
+        3..=5 => {
+          _ = tasks.sleep([1ms, grace - 1ms, grace, turn_time][rng.below(4)])
+          if site.is_overdue(Clock.monotonic()) { ran_out[game.to_move()] = Clock.monotonic() }
+          hall.check_clock("quarry")
+        }
+        else => {
+          ledge = ledges_in_reach(game.hill.floor, game.wheel)[0]
+          moves: List<Move> = [
+            :dig(Bite { first: ledge }),
+            :offer(1, [ledge]),
+            :offer(999, [ledge]),
+          ]
+          expect is_too_late(clients, seat, moves[rng.below(3)])
+            == (site.clients().has(clients[seat]) and Clock.monotonic() < ran_out[seat] + grace)
+        }
       }
     }
   }
