@@ -16,7 +16,8 @@
 3. A bounty's money is set aside when it's offered, and no coin appears or vanishes on the way.
 4. The pit shown at the end obeys the same slope rule, and no such pit is worth more.
 5. Nobody sees buried ground during a game, except in their own drill samples.
-6. Only the player whose turn it is can move, and a refused move changes nothing.
+6. Only the player whose turn it is can move, and a refused move changes nothing, even one that's
+   refused as too late.
 7. Nobody can hold up a game by stalling or walking away. A person who stops playing makes another
    connected person wait out two of their turns in a row at most, unless they rejoin or are cut off.
    Nobody who moves in time loses their seat for missing turns.
@@ -54,6 +55,8 @@
   least a turn's time. After that, or after `leave`, the foreman moves for them at once until they
   rejoin. Before the start, being cut off gives up the seat.
 - Turns that a player misses with nobody else connected still count toward two in a row.
+- Being too late goes with the seat, so rejoining doesn't end it. A malformed move gets its usual
+  refusal, and so does a connection that has lost its seat, or whose game has ended.
 - A site closes when its game ends or no person is left to wait for, whatever computer players it has.
   Its keys then stop working, so a player who is away at the end doesn't see the results.
 - Rejoining takes the seat from any connection that still has it. Keys travel in plain text.

@@ -67,6 +67,11 @@ If it runs out on two or more of your turns in a row, and another person at the 
 you give up your seat as if you'd typed `leave`, and are told how to `rejoin`. Only an accepted move
 or a rejoin starts the count again.
 
+Nobody can tell which turn a line was meant for. So for five seconds after the foreman takes a turn
+whose time ran out, or half a turn's time if that's less, a dig or an offer from that seat is refused
+as too late, whoever's turn it is. Other commands and other seats aren't affected, and no turn gets
+more time.
+
 ## Computer players
 A computer player has its own stake and samples, sees only what a person in its seat would, and moves
 at once.

@@ -106,7 +106,9 @@ pub fn Hall.run(edit self, edit mail: Mail, client: ClientId, command: Command) 
     }
     :fire(name) => @update_site(@site_of(client), site => site.fire(edit mail, client, name))
     :start => @update_site(@site_of(client), site => site.start(edit mail))
-    :play(move) => @update_site(@site_of(client), site => site.play(edit mail, client, move))
+    :play(move) => {
+      @update_site(@site_of(client), site => site.play(edit mail, client, move, Clock.monotonic()))
+    }
     :price(blocks) => @sites.at(@site_of(client)).price(edit mail, client, blocks)
     :look => @sites.at(@site_of(client)).look(edit mail, client)
     :leave => @leave(edit mail, client)

@@ -26,6 +26,7 @@ pub table Refusal | message: Str {
   not_enough_cash | "you don't have that much to set aside"
   game_over       | "the game is over"
   not_your_turn   | "it isn't your turn"
+  too_late        | "too late, the foreman took that turn. Check the board and try again"
   out_of_reach    | "the wheel can't swing that far"
   blocks_apart    | "the two blocks of a bite have to touch"
   must_dig        | "you offered a bounty last turn, so this turn you have to dig"

@@ -22,6 +22,10 @@ import ./view { View }
 // With a seed, every game is dealt the same hill.
 pub data Settings { seed: Int?, turn_time: Duration }
 
+// Nobody can tell which turn a line was meant for. For this long after a turn runs out, a move from
+// its seat is taken to be for that turn.
+fn Settings.late_time(self) -> Duration { min(5s, @turn_time / 2) }
+
 // The game waits one turn's time for a player who is away, and not at all for one who is gone. A
 // computer player has no connection, and moves at once.
 type Presence = here(ClientId) | away(since: MonotonicTime) | gone | computer(Grade)
@@ -42,6 +46,7 @@ data Player {
   presence: Presence,
   rejoins: Bucket,  // Each seat has its own, or one player could keep another out.
   has_missed_turn: Bool = false,  // since they last moved or rejoined
+  late_until: MonotonicTime? = none,  // Before this, their moves are refused.
 }
 
 fn Player.client(self) -> ClientId? {
@@ -49,6 +54,8 @@ fn Player.client(self) -> ClientId? {
 }
 
 fn Player.is_waited_for(self) -> Bool { @presence is :here(_) | :away(_) }
+
+fn Player.is_late(self, now: MonotonicTime) -> Bool { @late_until is some(until) and now < until }
 
 // A player's seat is their place in `players`, which doesn't change once there's a game.
 pub type Site {
@@ -333,8 +340,11 @@ fn Site.begin_shift(edit self, edit mail: Mail, take game: Game) {
   @begin_turn(edit mail)
 }
 
-pub fn Site.play(edit self, edit mail: Mail, client: ClientId, move: Move) {
-  claim succeeds == (old @game is some(game) and game.allows(old @seat_of(client), move))
+pub fn Site.play(edit self, edit mail: Mail, client: ClientId, move: Move, now: MonotonicTime) {
+  claim succeeds
+    == (old @game is some(game)
+      and game.allows(old @seat_of(client), move)
+      and not (old @players)[old @seat_of(client)].is_late(now))
   claim if succeeds { @turns_played() > old @turns_played() }
   claim before Game.play(game, mover, played) {
     if not Game.play called {
@@ -345,6 +355,7 @@ pub fn Site.play(edit self, edit mail: Mail, client: ClientId, move: Move) {
   claim if fails { self == old self and mail == old mail }
 
   seat = @seat_of(client)
+  if @players[seat].is_late(now) { fail Refusal.too_late }
   @make_move(edit mail, seat, move)
   @players[seat].has_missed_turn = false
   prove @turns_played() == old @turns_played() + 1  // Without this, the search is a long one.
@@ -402,6 +413,7 @@ pub fn Site.end_turn_if_overdue(edit self, edit mail: Mail, now: MonotonicTime) 
   }
 
   @players[seat].has_missed_turn = true
+  @players[seat].late_until = now + @settings.late_time()
   @move_unattended(edit mail)
   @begin_turn(edit mail)
   idler

@@ -17,6 +17,7 @@ type Presence = here | away(since_ms: Int) | gone | computer
 data Model {
   crew: List<Presence>,
   missed_in_a_row: [Int; 4] = [0; 4],
+  ran_out_ms: [Int?; 4] = [none; 4],
   turns_played: Int = 0,
   now_ms: Int = 0,
   due_ms: Int = turn_ms,
@@ -37,6 +38,7 @@ fn Model.end_turn(edit self) {
 fn Model.run_out_of_time(edit self) {
   late = @on_turn()
   @missed_in_a_row[late] += 1
+  @ran_out_ms[late] = @now_ms
   if @crew[late] is :away(since_ms) and since_ms + turn_ms <= @now_ms { @crew[late] = :gone }
   if @crew[late] is :here and @missed_in_a_row[late] >= 2 {
     if @crew.count(player => player is :here) >= 2 { @crew[late] = :gone }
@@ -47,8 +49,9 @@ fn Model.run_out_of_time(edit self) {
 
 fn Model.act(edit self, seat: Int, action: Action) {
   is_here = @crew[seat] is :here
+  is_late = @ran_out_ms[seat] is some(then_ms) and @now_ms - then_ms < turn_ms / 2
   match action {
-    :digs => if is_here and seat == @on_turn() {
+    :digs => if is_here and seat == @on_turn() and not is_late {
       @missed_in_a_row[seat] = 0
       @end_turn()
     }
