@@ -82,3 +82,25 @@ test "to a player who has drilled every column, the net is what digging earns" (
   dug = after_digging(game.hill, price.blocks) else panic("the list can't be dug")
   expect price.net == pit_value(terrain, dug.floor) - pit_value(terrain, game.hill.floor)
 }
+
+test "a price's line is exact or says that it isn't, and never promises too much" (seed: Int) {
+  var rng = random.new(seed)
+  (game, named) = random_question(edit rng)
+  for seat, holes in game.holes {
+    (summary, listed) = Price(View(game, seat), named).line().cut_last(':')
+    blocks = (listed else panic("nothing is listed")).words().map(at)
+    dug = after_digging(game.hill, blocks) else panic("the list can't be dug")
+    real = pit_value(dug.terrain, dug.floor) - pit_value(dug.terrain, game.hill.floor)
+    size = "Price: {blocks.size.with_noun("block", "blocks")}"
+    unseen = blocks.count(
+      block => block.level < game.hill.floor[block.column] and not holes.has(block.column)
+    )
+
+    if unseen == 0 {
+      expect summary == "{size}, net {screen.signed(real)}"
+    } else {
+      least = summary.strip_prefix("{size} ({unseen} unseen), net ")?.strip_suffix(" or more")
+      expect least?.to_int() is some(net) and net <= real
+    }
+  }
+}
