@@ -4,11 +4,6 @@
 - Should a player keep their seat when their second missed turn in a row is the game's last? The
   ticket makes no exception, so they leave, don't see the results, and are given a `rejoin` line for
   a site that has just closed.
-- Is it right that a price's net is only what the asker can see? The ticket asks for "what the listed
-  blocks come to", but the true figure would let anyone find buried ore by pricing block after block,
-  against rule 5. So a block that's hidden from the asker counts as the dirt that its shading shows.
-  With `--seed 7`, `price c5` nets +8 for ann, who drilled column c, and -8 for bob. All of the
-  ticket's cases come out as written.
 
 ## Rules that must always hold
 1. Nobody takes a block until all the blocks that it holds up are gone.
@@ -29,6 +24,8 @@
 11. A price lists just what the slope rule demands. Taken in its order, each block is a ledge when it
     comes up, and none could be left out.
 12. Asking a price changes nothing: not the turn, the clock, the hill or anyone's cash.
+13. A price's real net is never below the one shown, and equals it when no block is unseen. The line
+    gives away nothing that's hidden from the asker.
 
 ## Other rules that a player would notice
 - The server is for friends, and not for the open Internet. Anyone who knows a site's name can join it

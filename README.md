@@ -54,8 +54,10 @@ Everyone starts with 20 coins, and the richest after 36 turns wins. This is ann'
 | `leave`, `quit` | give up your seat, and with `quit` hang up too |
 | `rejoin SITE KEY` | get your seat back, with the key that you were given at the start |
 
-Here ann's `price i6` gets `Price: 4 blocks, net +5: h8 h7 i7 i6`. A price counts a block that you
-can't see as the dirt that its shading shows, so bob is told `net -4` for the same blocks.
+Here ann's `price i6` gets `Price: 4 blocks (1 unseen), net +5 or more: h8 h7 i7 i6`. A block that you
+can't see counts as the dirt that its shading shows, which is the least it can be worth. So bob is
+told `(2 unseen), net -4 or more` for the same blocks. With none unseen the net is exact, as in
+`Price: 1 block, net -1: h8`.
 
 If bob types `dig l5` and cy takes the bounty with `dig h8 h7`, ann has `dig i7 i6`, and the copper
 that only she knew of. At the end the server lays the hill open, and shows the pit that you dug and

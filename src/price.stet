@@ -5,7 +5,8 @@ import ./refusal { Refusal }
 import ./screen
 import ./view { View }
 
-pub data Price { blocks: List<Block>, net: Int }
+// If any blocks are hidden from the asker, `unseen` counts them and `net` is the least it can be.
+pub data Price { blocks: List<Block>, unseen: Int, net: Int }
 
 spec fn is_just_what_must_go(floor: Profile, named: [Block], blocks: [Block]) -> Bool {
   (every block in named { blocks.has(block) })
@@ -55,7 +56,8 @@ pub fn Price.new(view: View, named: [Block]) -> Price {
 
   blocks = blocks_to_dig(view.floor, named)
   prove has_none_to_spare(named, blocks) by { none_is_spare(view.floor, named, blocks) }
-  Price { blocks, net: blocks.sum(block => view.apparent_material(block).value) }
+  unseen = blocks.count(block => view.material(block) is none)
+  Price { blocks, unseen, net: blocks.sum(block => view.apparent_material(block).value) }
 }
 
 // The named blocks and all that have to go before them, from the top down and from left to right.
@@ -110,8 +112,15 @@ proof fn none_is_spare(floor: Profile, named: [Block], blocks: [Block]) {
   }
 }
 
-// Such as "Price: 3 blocks, net -3: l5 m5 m4".
+// Such as "Price: 1 block, net -1: h8" or "Price: 2 blocks (1 unseen), net -2 or more: h8 h7".
 pub fn Price.line(self) -> Text {
   size = @blocks.size.with_noun("block", "blocks")
-  "Price: {size}, net {screen.signed(@net)}: {screen.block_names(@blocks)}"
+  net = screen.signed(@net)
+  summary = if @unseen == 0 {
+    "{size}, net {net}"
+  } else {
+    "{size} ({@unseen} unseen), net {net} or more"
+  }
+
+  "Price: {summary}: {screen.block_names(@blocks)}"
 }

@@ -12,16 +12,17 @@ fn ask(game: Game, seat: Size, names: Str) -> Text {
 test "buried ore counts for whoever drilled it, and for everyone once it's bare" {
   var game = Game(sketch([" ... ", "..g.."]), [[2], [3]])
   expect ask(game, 0, "c1") == "Price: 4 blocks, net +21: b2 c2 d2 c1"
-  expect ask(game, 1, "c1") == "Price: 4 blocks, net -4: b2 c2 d2 c1"
+  expect ask(game, 1, "c1") == "Price: 4 blocks (1 unseen), net -4 or more: b2 c2 d2 c1"
   game.play(0, :dig(Bite { first: at("c2") }))
   expect ask(game, 1, "c1") == "Price: 3 blocks, net +22: b2 d2 c1"
 }
 
 test "a hidden block counts as the dirt that its shading shows" {
   game = Game(sketch([".", "g.", "g..", "g...", "g...."]), [[3], [4]])
-  expect ask(game, 0, "a4") == "Price: 2 blocks, net -2: a5 a4"
-  expect ask(game, 0, "a3") == "Price: 4 blocks, net -5: a5 a4 b4 a3"
-  expect ask(game, 0, "a1") == "Price: 9 blocks, net -14: a5 a4 b4 a3 b3 c3 a2 b2 a1"
+  expect ask(game, 0, "a4") == "Price: 2 blocks (1 unseen), net -2 or more: a5 a4"
+  expect ask(game, 0, "a3") == "Price: 4 blocks (2 unseen), net -5 or more: a5 a4 b4 a3"
+  expect ask(game, 0, "a1")
+    == "Price: 9 blocks (6 unseen), net -14 or more: a5 a4 b4 a3 b3 c3 a2 b2 a1"
 }
 
 test "a net of nothing has no sign" {

@@ -13,7 +13,7 @@ fn with_game(scenario: fn()) {
   })
 }
 
-const price_of_c5 = "Price: 7 blocks, net +8: c7 d7 e7 b6 c6 d6 c5\n"
+const price_of_c5 = "Price: 7 blocks (1 unseen), net +8 or more: c7 d7 e7 b6 c6 d6 c5\n"
 
 // ## The answer
 
@@ -31,8 +31,7 @@ test "a price says how many blocks are unseen, and that its net is then the leas
   with_game(() => {
     expect send("bob", "price c5")
       == "Price: 7 blocks (2 unseen), net -8 or more: c7 d7 e7 b6 c6 d6 c5\n"
-    expect send("ann", "price c5")
-      == "Price: 7 blocks (1 unseen), net +8 or more: c7 d7 e7 b6 c6 d6 c5\n"
+    expect send("ann", "price c5") == price_of_c5
     expect send("ann", "price m4") == "Price: 3 blocks (1 unseen), net -3 or more: l5 m5 m4\n"
     expect send("bob", "price m4") == "Price: 3 blocks, net -3: l5 m5 m4\n"
     expect send("bob", "price h7") == "Price: 2 blocks (1 unseen), net -2 or more: h8 h7\n"
@@ -45,7 +44,7 @@ test "a price says how many blocks are unseen, and that its net is then the leas
 test "a ledge needs only itself, and nothing lies beyond the hill's edge" with scenarios {
   with_game(() => {
     expect send("ann", "price h8") == "Price: 1 block, net -1: h8\n"
-    expect send("ann", "price m4") == "Price: 3 blocks, net -3: l5 m5 m4\n"
+    expect send("ann", "price m4") == "Price: 3 blocks (1 unseen), net -3 or more: l5 m5 m4\n"
   })
 }
 
@@ -53,14 +52,15 @@ test "each block is listed once, from the top down and from left to right" with 
   with_game(() => {
     expect send("ann", "PRICE C5 c6 c5") == price_of_c5
     expect send("ann", "price g6 c5")
-      == "Price: 12 blocks, net +3: h8 c7 d7 e7 f7 g7 h7 b6 c6 d6 g6 c5\n"
+      == "Price: 12 blocks (2 unseen), net +3 or more: h8 c7 d7 e7 f7 g7 h7 b6 c6 d6 g6 c5\n"
   })
 }
 
 test "a price leaves out what's been dug, and can be asked on another's turn" with scenarios {
   with_game(() => {
     _ = send("ann", "dig e7")
-    expect send("ann", "price c5") == "Price: 6 blocks, net +9: c7 d7 b6 c6 d6 c5\n"
+    expect send("ann", "price c5")
+      == "Price: 6 blocks (1 unseen), net +9 or more: c7 d7 b6 c6 d6 c5\n"
     expect send("ann", "price e7") == "No: there's no block there.\n"
   })
 }
@@ -69,7 +69,7 @@ test "a bounty plays no part in a price, and stays open" with scenarios {
   with_game(() => {
     _ = send("ann", "offer 4 h8 h7")
     _ = receive("bob")
-    expect send("bob", "price h7") == "Price: 2 blocks, net -2: h8 h7\n"
+    expect send("bob", "price h7") == "Price: 2 blocks (1 unseen), net -2 or more: h8 h7\n"
     expect field(send("bob", "look"), "Open: ") == "ann's bounty of 4 on h8 h7"
   })
 }
@@ -79,7 +79,8 @@ test "a price follows a computer player's move, and doesn't set off another" wit
     gather(["ann"])
     _ = send("ann", "hire rex rookie\nstart")
     expect field(send("ann", "dig e7"), "* rex digs ") == "c7 (soil -1)."
-    expect send("ann", "price c5") == "Price: 5 blocks, net +10: d7 b6 c6 d6 c5\n"
+    expect send("ann", "price c5")
+      == "Price: 5 blocks (1 unseen), net +10 or more: d7 b6 c6 d6 c5\n"
     expect field(send("ann", "look"), "Turn ").starts_with("3 of")
   })
 }
@@ -111,8 +112,10 @@ test "there are no prices outside a game" with scenarios {
 
 test "a price doesn't show ore that the asker hasn't drilled" with scenarios {
   with_game(() => {
-    expect send("bob", "price c5") == "Price: 7 blocks, net -8: c7 d7 e7 b6 c6 d6 c5\n"
-    expect send("ann", "price d5") == "Price: 8 blocks, net -9: c7 d7 e7 f7 c6 d6 e6 d5\n"
+    expect send("bob", "price c5")
+      == "Price: 7 blocks (2 unseen), net -8 or more: c7 d7 e7 b6 c6 d6 c5\n"
+    expect send("ann", "price d5")
+      == "Price: 8 blocks (3 unseen), net -9 or more: c7 d7 e7 f7 c6 d6 e6 d5\n"
   })
 }
 
