@@ -292,6 +292,20 @@ test "each key opens its owner's seat, with their samples" with scenarios {
   })
 }
 
+test "an incomplete rejoin is shown its form, and can be tried again" with scenarios {
+  with_server(() => {
+    gather(["ann", "bob"])
+    _ = send("ann", "start")
+    key = field(receive("bob"), "come back with: rejoin quarry ")
+    _ = receive("phone")
+    for line in ["rejoin", "rejoin quarry", "rejoin {key}", "rejoin quarry a b"] {
+      expect send("phone", line) == "No: give the site and your key, as in: rejoin quarry KEY.\n"
+    }
+
+    expect send("phone", "rejoin quarry {key}").starts_with("* bob is back.\n")
+  })
+}
+
 const wrong_key = "Goodbye: no game in progress has that site and key.\n"
 
 test "a key has to be exact" with scenarios {
