@@ -1,3 +1,5 @@
+import random
+
 test "case and spacing don't matter" {
   expect parse("  JOIN  Quarry\tAnn ") == :join("quarry", "ann")
 }
@@ -42,4 +44,34 @@ test "a hire gives a name and a grade" {
 test "a firing gives one name" {
   expect parse("FIRE Rex") == :fire("rex")
   expect parse(each("fire", "fire rex rookie")) fails :fire_usage
+}
+
+// A new command has to be added here, or this won't compile.
+table word_before_arguments(command: Command) -> Str? {
+  :join(_, _)                                 => "join"
+  :rejoin(_, _)                               => "rejoin"
+  :hire(_, _)                                 => "hire"
+  :fire(_)                                    => "fire"
+  :play(:dig(_))                              => "dig"
+  :play(:offer(_, _))                         => "offer"
+  :price(_)                                   => "price"
+  :start or :look or :leave or :help or :quit => none
+}
+
+test "a command with the wrong arguments is told what's wrong with them" (
+  kind: Command,
+  seed: Int,
+) {
+  word = word_before_arguments(kind) else return
+  var rng = random.new(seed)
+  samples = ["ann", "a1", "4", "rookie", "?"]
+  arguments = List.filled_by(each(0..5), _ => samples[rng.below(samples.size)])
+  _ = parse("{word} {arguments.join(" ")}") catch refusal {
+    if refusal is :bad_name | :bad_block | :bad_coins { return }
+
+    // It's shown an example of that same command.
+    expect refusal.message.contains("as in: {word} ")
+    expect word_before_arguments(parse(refusal.message.cut_last(':').1 else "")) == word
+    return
+  }
 }
