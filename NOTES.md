@@ -32,6 +32,8 @@
   until it starts. Nothing is saved, so no game outlives the server.
 - Turns go in the order of joining or being hired.
 - A game ends after its last turn, or when no block is left.
+- A command that takes arguments, given too few or too many, is shown its form. `start`, `look`,
+  `leave`, `help` or `quit` with more words after it is told that it isn't a command.
 - A site's or a player's name is 1 to 16 letters and digits. Case never matters.
 - There's no passing. Haulage can put a player in debt, but a bounty can't.
 - A bounty may name any blocks that are still there, in reach or not, and several may name the same

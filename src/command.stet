@@ -47,6 +47,7 @@ pub fn parse(line: [u8]) -> Command {
     ["help"] => :help
     ["quit"] => :quit
     ["join", ..] => fail Refusal.join_usage
+    ["rejoin", ..] => fail Refusal.rejoin_usage
     ["hire", ..] => fail Refusal.hire_usage
     ["fire", ..] => fail Refusal.fire_usage
     ["dig", ..] => fail Refusal.dig_usage

@@ -3,6 +3,7 @@
 pub table Refusal | message: Str {
   unknown_command | "that isn't a command. Type help for a list"
   join_usage      | "name a site and yourself, as in: join quarry ann"
+  rejoin_usage    | "give the site and your key, as in: rejoin quarry KEY"
   hire_usage      | "give a name and rookie or veteran, as in: hire rex rookie"
   fire_usage      | "name a computer player, as in: fire rex"
   dig_usage       | "name one block or two, as in: dig f6 g5"
