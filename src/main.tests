@@ -133,6 +133,21 @@ test "a player who offered last turn is asked only to dig" with scenarios {
   })
 }
 
+test "a huge offer is refused like any other that the player can't afford" with scenarios {
+  with_settings(["--seed", "7"], () => {
+    begin(["ann", "bob"])
+    for coins in ["9223372036854775808", "9".repeat(500), "+99999999999999999999"] {
+      expect send("ann", "offer {coins} h8") == "No: you don't have that much to set aside.\n"
+      expect send("bob", "offer {coins} h8") == "No: it isn't your turn.\n"
+    }
+
+    for coins in ["-99999999999999999999", "0", "2.5", "99999999999999999999.5"] {
+      expect send("ann", "offer {coins} h8")
+        == "No: a bounty is a whole number of coins, at least 1.\n"
+    }
+  })
+}
+
 test "a whole game ends with the best pit, and frees the site for another" with scenarios {
   with_server(() => {
     names = ["ann", "bob", "cy"]
