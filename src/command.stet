@@ -60,6 +60,13 @@ pub fn parse(line: [u8]) -> Command {
 fn parse_name(word: Str) -> Name { Name.of(word) else fail Refusal.bad_name }
 
 fn parse_coins(word: Str) -> Coins {
+  claim succeeds == (parsed_int(word) is some(typed) and typed >= 1)
+
+  // It's what was typed, unless both are more than anyone can have (see bank.sums_are_small).
+  claim if succeeds and parsed_int(word) is some(typed) {
+    result == typed or min(result, typed) > 10_000_000
+  }
+
   number = word.to_int() else fail Refusal.bad_coins
   Coins.of(number) else fail Refusal.bad_coins
 }
