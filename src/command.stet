@@ -67,7 +67,11 @@ fn parse_coins(word: Str) -> Coins {
     result == typed or min(result, typed) > 10_000_000
   }
 
-  number = word.to_int() else fail Refusal.bad_coins
+  number = word.parse_int() catch error {
+    if error is :malformed or word.starts_with("-") { fail Refusal.bad_coins }
+    Int.max_value()  // Nobody has this much either, so the game refuses it in the same way.
+  }
+
   Coins.of(number) else fail Refusal.bad_coins
 }
 

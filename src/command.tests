@@ -17,7 +17,9 @@ test "any line is either a command or refused" (line: List<u8>) {
 test "an offer names a positive number of coins, and at least one block" {
   a1 = Block { column: 0, level: 1 }
   expect parse("offer 3 a1 A1") == :play(:offer(3, [a1]))
-  expect parse("offer {each("0", "-3", "1.5", "a1", "99999999999999999999")} a1") fails :bad_coins
+  expect parse("offer {each("0", "-3", "1.5", "a1", "-99999999999999999999")} a1") fails :bad_coins
+  expect parse("offer 99999999999999999999 a1") == :play(:offer(Int.max_value(), [a1]))
+  expect parse("offer {"0".repeat(30)}3 a1") == :play(:offer(3, [a1]))
   expect parse("offer 3 z9") fails :bad_block
   expect parse("offer 3") fails :offer_usage
 }
