@@ -125,6 +125,26 @@ pub type Site {
     }
   }
 
+  // Only the clock counts a turn as missed, or decides how long a seat's moves are too late.
+  claim if @game is none {
+    every player in @players { not player.has_missed_turn and player.late_until is none }
+  }
+  claim every pub method except [end_turn_if_overdue] {
+    if old @game is not none {
+      every seat, was in old @players {
+        @players[seat].late_until == was.late_until
+          and (was.has_missed_turn or not @players[seat].has_missed_turn)
+      }
+    }
+  }
+
+  // Only a move or a rejoin makes up for a missed turn.
+  claim every pub method except [play, rejoin] {
+    if old @game is not none {
+      every seat, was in old @players { @players[seat].has_missed_turn or not was.has_missed_turn }
+    }
+  }
+
 // A game in progress has a deadline. It isn't waiting for a computer player, or one who is gone.
 spec fn Site.is_on_the_clock(self) -> Bool {
   if @game is some(game) and game.has_turns_left() {
@@ -162,6 +182,10 @@ pub fn Site.is_finished(self) -> Bool {
 }
 
 pub fn Site.clients(self) -> List<ClientId> { @players.filter_map(player => player.client()) }
+
+fn Site.has_company(self, client: ClientId) -> Bool {
+  @players.any(player => player.presence is :here(other) and other != client)
+}
 
 pub fn Site.turns_played(self) -> Int { @game?.turns_played else 0 }
 
@@ -253,7 +277,13 @@ pub fn Site.rejoin(edit self, edit mail: Mail, client: ClientId, key: Str) -> Cl
   // A seat changes hands only for its own key, and then goes to whoever gave it.
   claim every seat, was in old @players { @players[seat] == was or was.key == key }
   claim if succeeds {
-    any player in @players { player.key == key and player.presence == :here(client) }
+    any player in @players {
+      player.key == key and player.presence == :here(client) and not player.has_missed_turn
+    }
+  }
+
+  claim if fails {
+    every seat, was in old @players { @players[seat].has_missed_turn == was.has_missed_turn }
   }
 
   seat = @players.find_where(
@@ -353,6 +383,15 @@ pub fn Site.play(edit self, edit mail: Mail, client: ClientId, move: Move, now: 
   }
 
   claim if fails { self == old self and mail == old mail }
+  claim (fails :too_late)
+    == ((old @players)[old @seat_of(client)].late_until is some(until) and now < until)
+
+  // It makes up for the mover's missed turn, and nobody else's.
+  claim if succeeds {
+    every seat, was in old @players {
+      @players[seat].has_missed_turn == (was.has_missed_turn and seat != old @seat_of(client))
+    }
+  }
 
   seat = @seat_of(client)
   if @players[seat].is_late(now) { fail Refusal.too_late }
@@ -393,6 +432,32 @@ pub fn Site.end_turn_if_overdue(edit self, edit mail: Mail, now: MonotonicTime) 
       or (was.presence is :here(client) and was.has_missed_turn and result == client)
   }
 
+  // The turn is held against its own seat alone, whose moves are then too late for a while.
+  claim if old @is_overdue(now) and old @game is some(game) {
+    every seat, was in old @players {
+      if game.is_turn_of(seat) {
+        @players[seat].has_missed_turn
+          and @players[seat].late_until == now + min(5s, @settings.turn_time / 2)
+      } else {
+        @players[seat] == was
+      }
+    }
+  }
+
+  // A second missed turn costs a connected player their seat, just when another is kept waiting.
+  claim if old @is_overdue(now) and old @game is some(game) {
+    every seat, was in old @players {
+      if game.is_turn_of(seat) and was.presence is :here(client) {
+        if was.has_missed_turn
+            and any player in old @players { player.presence is :here(other) and other != client } {
+          @players[seat].presence is :gone and result == client
+        } else {
+          @players[seat].presence == was.presence and result is none
+        }
+      }
+    }
+  }
+
   if not @is_overdue(now) { return none }
 
   seat = @started_game().to_move()
@@ -400,16 +465,14 @@ pub fn Site.end_turn_if_overdue(edit self, edit mail: Mail, now: MonotonicTime) 
     @players[seat].presence = :gone
   }
 
-  idler = if @players[seat].has_missed_turn and @clients().size > 1 {
-    @players[seat].client()
-  } else {
-    none
-  }
-
-  if idler is some(client) {
+  var idler: ClientId? = none
+  if @players[seat].has_missed_turn
+      and @players[seat].presence is :here(client)
+      and @has_company(client) {
     @announce(edit mail, "* {@players[seat].name} has missed too many turns, and leaves.")
     mail.tell(client, "Come back with: {@rejoin_line(seat)}")
     @players[seat].presence = :gone
+    idler = client
   }
 
   @players[seat].has_missed_turn = true

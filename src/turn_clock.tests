@@ -174,6 +174,10 @@ test "a stall costs others two turns at most, and only a stall costs a seat" (se
       for unseated in connected.filter(client => not after.clients().has(client)) {
         expect unseated == clients[late] and lapses[late].missed >= 2
         expect not after.clients().is_empty()
+        key = key_of(after, late) else panic("every person has a key")
+        for client in connected {
+          expect hall.take_outbox(client).text.contains(key) == (client == unseated)
+        }
       }
     }
   }
