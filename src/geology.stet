@@ -1,7 +1,7 @@
 // Makes a new hill: a lopsided ridge in three layers, with veins of ore under its surface.
 import random { Rng }
 import ./block { Block, Column, Material, max_height, width }
-import ./hill { Ground, Profile, Terrain }
+import ./hill { Ground, Profile, Terrain, stands }
 
 const foot_height = 3  // No column starts lower.
 const holes_per_player = 3
@@ -32,16 +32,43 @@ pub fn layer(surface: Profile, block: Block) -> Material {
   layer_at_depth(surface[block.column] - block.level)
 }
 
+// Each block is either ore or the dirt of its layer.
+pub spec fn is_as_shaded(surface: Profile, ground: Ground) -> Bool {
+  every block: Block {
+    material = ground[block.column][block.level - 1]
+    not stands(surface, block) or material.is_ore() or material == layer(surface, block)
+  }
+}
+
 pub fn new_terrain(edit rng: Rng) -> Terrain {
+  claim is_as_shaded(result.surface, result.ground)
+
   surface = new_surface(edit rng)
   var ground: Ground = [[:soil; max_height]; width]
   for column in 0..width {
+    invariant every block: Block {
+      if block.column < column and stands(surface, block) {
+        ground[block.column][block.level - 1] == layer(surface, block)
+      }
+    }
+
     for level in 1..=surface[column] {
+      invariant every block: Block {
+        if (block.column < column and stands(surface, block))
+            or (block.column == column and block.level < level) {
+          ground[block.column][block.level - 1] == layer(surface, block)
+        }
+      }
+
       ground[column][level - 1] = layer(surface, Block { column, level })
     }
   }
 
-  for vein in veins { lay_vein(edit ground, edit rng, surface, vein) }
+  for vein in veins {
+    invariant is_as_shaded(surface, ground)
+
+    lay_vein(edit ground, edit rng, surface, vein)
+  }
 
   Terrain { surface, ground }
 }

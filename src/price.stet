@@ -1,9 +1,12 @@
 // Works out what has to be dug to get at some blocks, and what a player can expect it to come to.
+import ./bank { Seat }
 import ./block { Block, holds_up, max_height, width }
+import ./game { Game }
+import ./geology { is_as_shaded }
 import ./hill { Profile, is_gentle, stands }
 import ./refusal { Refusal }
 import ./screen
-import ./view { View }
+import ./view { View, is_hidden }
 
 // If any blocks are hidden from the asker, `unseen` counts them and `net` is the least it can be.
 pub data Price { blocks: List<Block>, unseen: Int, net: Int }
@@ -52,12 +55,31 @@ pub fn Price.new(view: View, named: [Block]) -> Price {
     result.net == result.blocks.sum(block => view.apparent_material(block).value)
   }
 
+  claim if succeeds {
+    result.unseen == result.blocks.count(block => view.material(block) is none)
+  }
+
   if not named.all(block => stands(view.floor, block)) { fail Refusal.no_such_block }
 
   blocks = blocks_to_dig(view.floor, named)
   prove has_none_to_spare(named, blocks) by { none_is_spare(view.floor, named, blocks) }
   unseen = blocks.count(block => view.material(block) is none)
   Price { blocks, unseen, net: blocks.sum(block => view.apparent_material(block).value) }
+}
+
+// Nothing calls this. It's here to be proved.
+pub fn a_net_is_the_least_it_can_be(game: Game, seat: Seat, named: [Block]) -> ProofOnly<Bool> {
+  proved require seat < game.holes.size
+  proved require is_as_shaded(game.hill.terrain.surface, game.hill.terrain.ground)
+  claim if succeeds { result }
+
+  price = Price(View(game, seat), named)
+  spec real = price.blocks.sum(block => game.hill.terrain.material(block).value)
+  proof_only(
+    price.unseen == price.blocks.count(block => is_hidden(game, seat, block))
+      and price.net <= real
+      and (price.unseen > 0 or price.net == real)
+  )
 }
 
 // The named blocks and all that have to go before them, from the top down and from left to right.
