@@ -30,7 +30,7 @@
 ## Other rules that a player would notice
 - The server is for friends, and not for the open Internet. Anyone who knows a site's name can join it
   until it starts. Nothing is saved, so no game outlives the server.
-- Turns go in the order of joining or being hired.
+- Turns go in the order of joining or being hired. A crew can't remove a person.
 - A game ends after its last turn, or when no block is left.
 - A command that takes arguments, given too few or too many, is shown its form. `start`, `look`,
   `leave`, `help` or `quit` with more words after it is told that it isn't a command.
@@ -62,13 +62,14 @@
 - A connection is closed for a wrong key, a line over 1,024 bytes, an hour's silence, two minutes'
   silence in the middle of a line, 64 KB of output that it hasn't taken, or a minute in which nothing
   can be sent to it. A typo doesn't close it.
-- After a burst of 50 lines, blank or not, a connection is slowed to five a second.
+- After a burst of 50 lines, blank or not, a connection is slowed to five a second. A move waits behind
+  its connection's earlier lines.
 - After a burst of 30, a site takes one `join` or `hire` a second, and each seat one `rejoin` a
   second. Any more are refused, and the connection stays open.
 - The server holds 2,000 connections and 2,000 sites. A new site past that replaces the deserted game
   with the fewest turns played. A new connection past that replaces one that hasn't sent a line yet,
-  usually after five seconds, or else is turned away. Once the server is three quarters full, one
-  Internet address can't add to its connections if it has half of the 2,000.
+  usually after five seconds, or else is turned away, even with a good key. Once the server is three
+  quarters full, one Internet address can't add to its connections if it has half of the 2,000.
 
 ### Computer players
 - Before the start, anyone at a site may hire one, or fire one, whoever hired it. A hire is refused as

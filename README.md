@@ -11,7 +11,8 @@ with the same site name and a name of their own. Then any of them types `start`.
 play at once. On your own, type `join quarry ann`, `hire rex rookie` and `start`.
 
 `--turn-seconds N` sets the turn clock, from 1 to 600 (120 by default). `--seed N` deals the same
-hill in every game, for practice.
+hill in every game, for practice. **With `--seed` the ore is no secret:** anyone can learn the whole
+hill by finishing another game, even while yours is going on.
 
 ## How to play
 Everyone starts with 20 coins, and the richest after 36 turns wins. This is ann's screen with
@@ -108,7 +109,8 @@ its game. What lies between that and your screen is [only tested](#whats-only-te
 - **Moves.** A move is accepted exactly when the rules above allow it, and a refused move changes
   nothing. A dig takes just the blocks that you named, on your account. An offer leaves the hill and the
   wheel alone. While a block is left, some ledge is in reach (src/rulebook.stet, src/game.stet,
-  src/wheel.stet, src/site.stet).
+  src/wheel.stet, src/site.stet). Any whole number from 1 up is read as an offer's coins, however many
+  digits it has (src/command.stet).
 - **The best pit** obeys the slope rule, and no pit that obeys it is worth more. It ignores the number
   of turns and the wheel's reach, so on a rare hill no crew can match it. The results come only once the
   game is over (src/best_pit.stet, src/report.stet).
@@ -118,15 +120,22 @@ its game. What lies between that and your screen is [only tested](#whats-only-te
   alone, and `rejoin` hands over a seat only for its key (src/site.stet).
 - **Prices.** In a game, you get a price exactly when all the blocks that you name are still there. It
   lists them and just what the slope rule demands, once each, from the top down and from left to right.
-  Its net counts each block that you can see at its true value and any other as dirt, so the real net
-  may be higher. Answering changes nothing at the site (src/price.stet, src/view.stet, src/site.stet).
+  It counts the blocks that you can't see. On any hill that the server can make, the real net is never
+  below its net, and equals it when none is unseen. Answering changes nothing at the site
+  (src/price.stet, src/view.stet, src/geology.stet, src/site.stet).
 - **The clock.** Each turn gets the same time, and nothing that anyone does adds to it. A turn that's
   found to be overdue is ended. The foreman then takes the most valuable single block in reach, which
   is always a legal move (src/site.stet, src/foreman.stet).
-- **Absent players.** In a game, you count as gone only if you've left, or have been marked as cut off
-  for a whole turn's time. The game never waits for a person who is gone, and waits for every other
-  (src/site.stet). There's one exception, outside the proofs: a server that already has 2,000 sites
-  makes room for another by dropping a game whose people are all cut off.
+- **Late moves.** A move is refused as too late exactly when a turn of that seat's was ended as overdue
+  less than five seconds ago, or half a turn if that's less. It then changes nothing (src/site.stet).
+- **Missed turns.** When your turn is ended as overdue while you're connected, you lose your seat
+  exactly when another person is connected and you've already missed a turn since you last moved or
+  rejoined (src/site.stet).
+- **Absent players.** In a game, you count as gone only if you've left, have lost your seat in that
+  way, or have been marked as cut off for a whole turn's time. The game never waits for a person who
+  is gone, and waits for every other (src/site.stet). There's one exception, outside the proofs: a
+  server that already has 2,000 sites makes room for another by dropping a game whose people are all
+  cut off.
 - **Computer players** never cheat: a move doesn't depend on ground that's hidden from that player, or
   on where the others drilled (src/privacy.stet). Each always finds a legal move, and a rookie never
   offers (src/computer.stet). It moves on its own turn, with no wait and no foreman. Nobody can take its
@@ -139,14 +148,15 @@ its game. What lies between that and your screen is [only tested](#whats-only-te
 The proofs take the blocks' values, `holds_up`, `stands` and `Terrain.material` as definitions.
 
 ### What's only tested
-- **What you type and read.** Reading a command, and passing it to the right site as the right
-  player's. Delivering the answer. The pictures, wording and figures of boards, prices and results,
-  including who won, and which kind of dirt a hidden block counts as.
+- **What you type and read.** Reading the rest of a command, and passing it to the right site as the
+  right player's, with the right time. Delivering the answer. The pictures, wording and figures of
+  boards, prices and results, including who won.
 - **Other ways for a secret to get out.** That no other message gives away ground, samples or a key,
   whether a person's or a computer player's (src/privacy.tests).
 - **Time and connections.** That each site's clock is checked every second, that only a player who
   really is cut off is marked so, and that one who stays away is given up on (src/turn_clock.tests).
-  That a site closes when it's finished (src/hall.tests).
+  That a site closes when it's finished (src/hall.tests). That a player who loses their seat for
+  missing turns is told how to rejoin, and can (src/missed_turns.tests).
 - **Limits and keys.** The limits on connections, lines, joins and rejoins, though it's proved that no
   line skips its connection's pacing (src/talk.stet). Making keys, and that the right key is accepted.
 - **The rest of the game.** Making hills, hiring, that a rookie picks the bite that it should, a
@@ -159,5 +169,5 @@ long a reply takes, or from how hills are made.
 In src/, talk.stet serves one connection, command.stet parses its lines, and hall.stet has what the
 connections share. site.stet runs one crew's game, geology.stet makes its hill, and screen.stet and
 report.stet draw it. price.stet prices a dig. computer.stet chooses a computer player's move, with
-outlook.stet and veteran.stet. main.tests, hiring.tests and pricing.tests play against the whole
-server on a simulated network, and the scripts in test/ on a real one.
+outlook.stet and veteran.stet. main.tests, hiring.tests, pricing.tests and missed_turns.tests play
+against the whole server on a simulated network, and the scripts in test/ on a real one.
