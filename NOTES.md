@@ -1,10 +1,5 @@
 # Notes
 
-## Open questions
-- Should a player keep their seat when their second missed turn in a row is the game's last? The
-  ticket makes no exception, so they leave, don't see the results, and are given a `rejoin` line for
-  a site that has just closed.
-
 ## Rules that must always hold
 1. Nobody takes a block until all the blocks that it holds up are gone.
 2. A bounty is paid once at most, and only to someone else, for clearing its blocks.
@@ -54,6 +49,8 @@
   least a turn's time. After that, or after `leave`, the foreman moves for them at once until they
   rejoin. Before the start, being cut off gives up the seat.
 - Turns that a player misses with nobody else connected still count toward two in a row.
+- A second missed turn costs the seat even when the game then ends, so that player doesn't see the
+  results, like anyone else who is away at the end.
 - Being too late goes with the seat, so rejoining doesn't end it. A malformed move gets its usual
   refusal, and so does a connection that has lost its seat, or whose game has ended.
 - A site closes when its game ends or no person is left to wait for, whatever computer players it has.
