@@ -22,6 +22,21 @@ pub fn gather(names: [Str]) {
   for name in names { _ = receive(name) }
 }
 
+// ## Starting the server
+
+test "a turn clock that's out of range is a bad option" with scenarios {
+  seconds = each(0, 601)
+  scenarios.run(main, autostart: false, () => {
+    expect scenarios.run_command("--listen 127.0.0.1:8090 --turn-seconds {seconds}").exit_code == 2
+  })
+}
+
+test "a second server on the same port exits with 1" with scenarios {
+  with_server(() => {
+    expect scenarios.run_command("--listen 127.0.0.1:8090").exit_code == 1
+  })
+}
+
 // ## Gathering
 
 test "a crew hears who joins, and other sites don't" with scenarios {
@@ -71,6 +86,90 @@ pub fn field(text: Str, label: Str) -> Text {
 fn first_in_reach(screen: Str) -> Text { field(screen, "[In reach]: ")[..2] }
 
 fn dig_anything(name: Str) -> Text { send(name, "dig {first_in_reach(send(name, "look"))}") }
+
+// Plays this many turns from the first, each with the leftmost block in reach and no other.
+pub fn dig_left(names: [Str], turns: Int) {
+  for turn in 0..turns { _ = dig_anything(names[turn % names.size]) }
+  for name in names { _ = receive(name) }
+}
+
+test "README.md's example runs as shown" with scenarios {
+  with_settings(["--seed", "7"], () => {
+    begin(["ann", "bob", "cy"])
+    expect send("ann", "offer 4 h8 h7") == """
+      * ann offers 4 for clearing h8 h7.
+
+      Turn 2 of 36, 120s left
+                                       <@@>
+      8                                     [-1]*
+      7             -1   -1  [-1] [-1]  -1  ....* -1
+      6        -1  .... .... .... .... .... :::: (Cu)  -1
+      5   -1  .... :::: :::: :::: :::: :::: :::: (Cu) ....  -1  [-1]  -1
+      4  (-1) :::: :::: :::: :::: :::: :::: #### (-2) :::: (Cu) .... ....
+      3  (-2) :::: #### #### #### #### #### #### (-3) :::: (-2) :::: ::::
+      2  (-2) #### #### #### #### #### #### #### (Au) #### (-2) :::: ::::
+      1  (-3) #### #### #### #### #### #### #### (-3) #### (-3) #### ####
+          a    b    c    d    e    f    g    h    i    j    k    l    m
+      [In reach]: e7 f7 h8 l5   (Your samples): a i k
+      Cash: ann 16, bob 20, cy 20
+      Open: ann's bounty of 4 on h8 h7
+      Waiting for bob.
+
+      """
+    expect send("ann", "price i6") == "Price: 4 blocks (1 unseen), net +5 or more: h8 h7 i7 i6\n"
+    expect field(send("bob", "price i6"), "Price: ")
+      == "4 blocks (2 unseen), net -4 or more: h8 h7 i7 i6"
+    _ = send("bob", "dig l5")
+    _ = send("cy", "dig h8 h7")
+    _ = receive("ann")
+    board = send("ann", "dig i7 i6")
+    expect field(board, "Turn ").starts_with("5 of") and not board.contains("Open: ")
+    expect field(board, "Cash: ") == "ann 23, bob 19, cy 22"
+  })
+}
+
+test "a player in debt can dig, but can't offer" with scenarios {
+  with_settings(["--seed", "7"], () => {
+    begin(["ann", "bob"])
+    _ = send("ann", "offer 20 a1")
+    _ = send("bob", "dig e7")
+    _ = send("ann", "dig f7")
+    _ = send("bob", "dig c7")
+    expect field(receive("ann"), "Cash: ") == "ann -1, bob 18"
+    expect send("ann", "offer 1 a1") == "No: you don't have that much to set aside.\n"
+    expect field(send("ann", "dig b6"), "Cash: ") == "ann -2, bob 18"
+  })
+}
+
+test "the last turn returns each open bounty, even one that it offers" with scenarios {
+  with_settings(["--seed", "7"], () => {
+    begin(["ann", "bob"])
+    dig_left(["ann", "bob"], 34)
+    _ = send("ann", "offer 5 m1")
+    _ = receive("bob")
+    for news in [send("bob", "offer 3 m1"), receive("ann")] {
+      expect news.lines()[..3] == [
+        "* bob offers 3 for clearing m1.",
+        "* ann's bounty of 5 on m1 is returned.",
+        "* bob's bounty of 3 on m1 is returned.",
+      ]
+      expect field(news, "ann ends with ") == "43 (digging +23, bounties 0)"
+      expect field(news, "bob ends with ") == "7 (digging -13, bounties 0)"
+    }
+  })
+}
+
+test "the best pit may have more blocks than any crew could dig" with scenarios {
+  with_settings(["--seed", "81618"], () => {
+    begin(["ann", "bob"])
+    dig_left(["ann", "bob"], 35)
+    results = dig_anything("bob")
+    expect field(results, "The [pit] you dug: ") == "36 blocks, net +16"
+    expect field(results, "you could have dug together: ") == "74 blocks, net +52"
+    expect results.contains("  bob ends with 41 ") and results.contains("  ann ends with 15 ")
+    expect results.ends_with("\nbob wins.\n")
+  })
+}
 
 test "a game needs two players, and admits no more once it starts" with scenarios {
   with_server(() => {
@@ -321,6 +420,19 @@ test "an incomplete rejoin is shown its form, and can be tried again" with scena
   })
 }
 
+test "a player who has a seat can't rejoin, with a wrong key or with another's" with scenarios {
+  with_settings(["--seed", "7"], () => {
+    gather(["ann", "bob"])
+    _ = send("ann", "start")
+    for line in ["rejoin quarry guess", field(receive("bob"), "come back with: ")] {
+      expect send("ann", line) == "No: you're already at a site.\n"
+    }
+
+    expect field(send("ann", "look"), "(Your samples): ") == "c g k"
+    expect receive("bob") == ""
+  })
+}
+
 const wrong_key = "Goodbye: no game in progress has that site and key.\n"
 
 test "a key has to be exact" with scenarios {
@@ -376,6 +488,19 @@ test "a typo keeps the connection, and an endless line ends it" with scenarios {
     expect send("ann", "") == ""
     expect send("ann", "jion").starts_with("No: that isn't a command")
     expect send("ann", "x".repeat(2000)) == "Goodbye: that line is too long.\n"
+  })
+}
+
+test "a command that takes no arguments isn't one with more words after it" with scenarios {
+  with_settings(["--seed", "7"], () => {
+    begin(["ann", "bob"])
+    for line in ["start now", "look here", "help dig", "leave now", "quit now"] {
+      expect send("ann", line) == "No: that isn't a command. Type help for a list.\n"
+    }
+
+    board = send("ann", "look")
+    expect field(board, "Turn ").starts_with("1 of") and board.contains("Your move")
+    expect receive("bob") == ""
   })
 }
 

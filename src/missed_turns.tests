@@ -1,7 +1,7 @@
 // Lets turns run out against the whole server.
 import tasks
 import server/scenarios { close, wait, write_bytes }
-import ./main { begin, field, gather, receive, send, with_settings }
+import ./main { begin, dig_left, field, gather, receive, send, with_settings }
 
 fn with_server(scenario: fn()) { with_settings(["--seed", "7"], scenario) }
 
@@ -35,6 +35,25 @@ test "a player who misses two turns in a row leaves, and can come back" with sce
     expect field(send("ann", "dig b5"), "Turn ") == "8 of 36, 120s left"
     expect time_out("ann").starts_with("* The foreman takes bob's turn.\n")
     expect field(send("bob", "look"), "Turn ").starts_with("9 of")
+  })
+}
+
+test "a second missed turn costs the seat and the results, if it's the game's last" with scenarios {
+  with_server(() => {
+    gather(["ann", "bob"])
+    _ = send("ann", "start")
+    rejoin = field(receive("bob"), "come back with: ")
+    dig_left(["ann", "bob"], 33)
+    expect field(time_out("ann"), "Turn ").starts_with("35 of")
+    dig_left(["ann"], 1)
+    _ = receive("bob")
+
+    notice = "* bob has missed too many turns, and leaves.\n"
+    news = time_out("ann")
+    expect news.starts_with("{notice}* The foreman takes bob's turn.\n* bob digs i6 ")
+    expect news.contains("  ann ends with 41 ") and news.contains("  bob ends with 15 ")
+    expect receive("bob") == "{notice}Come back with: {rejoin}\n"
+    expect send("bob", rejoin) == "Goodbye: no game in progress has that site and key.\n"
   })
 }
 
