@@ -1,6 +1,7 @@
 // Draws the hill and the books as plain text, for a terminal of 80 columns.
-import ./bank { Bank, Bounty, max_players }
+import ./bank { Bank, Bounty, Seat, max_players }
 import ./block { Block, Material, column_letter, max_height, width }
+import ./game { shift_length }
 import ./geology
 import ./hill { stands }
 import ./view { View }
@@ -41,6 +42,23 @@ pub fn grid(cell: fn(Block) -> Text) -> Text {
   letters = List.filled_by(width, column => " {column_letter(column)}").join("   ")
   lines.push(margin + letters)
   lines.join("\n")
+}
+
+// The line above the board. A part of a second counts as a whole one.
+pub fn heading(turns_played: Size, time_left: Duration) -> Text {
+  seconds = max(time_left.ms().ceil_div(1000), 0)
+  "Turn {turns_played + 1} of {shift_length}, {seconds}s left"
+}
+
+// The line below the board.
+pub fn prompt(view: View, to_move: Seat, names: [Text]) -> Text {
+  if view.seat != to_move {
+    "Waiting for {names[to_move]}."
+  } else if view.must_dig {
+    "Your move: dig BLOCK [BLOCK]"
+  } else {
+    "Your move: dig BLOCK [BLOCK], or offer COINS BLOCK..."
+  }
 }
 
 // `names` has the players' names, by seat.

@@ -22,3 +22,9 @@ test "the board shows the wheel, its reach, a bounty and only the viewer's sampl
     Open: ann's bounty of 4 on d3 c2
     """
 }
+
+test heading {
+  0, 120s     => "Turn 1 of 36, 120s left"
+  35, 1ms     => "Turn 36 of 36, 1s left"
+  35, -1500ms => "Turn 36 of 36, 0s left"
+}

@@ -8,7 +8,7 @@ import ./block { Block }
 import ./command { Name }
 import ./computer { Grade }
 import ./foreman
-import ./game { Game, Move, shift_length }
+import ./game { Game, Move }
 import ./geology
 import ./help
 import ./hill { stands }
@@ -561,20 +561,12 @@ fn Site.show_board(self, edit mail: Mail, game: Game, client: ClientId) {
   claim before screen.board(shown, _) { shown == View(game, @seat_of(client)) }
   claim before Mail.tell(_, receiver, _) { receiver == client }
 
-  seat = @seat_of(client)
-  prompt = if seat != game.to_move() {
-    "Waiting for {@players[game.to_move()].name}."
-  } else if game.must_dig[seat] {
-    "Your move: dig BLOCK [BLOCK]"
-  } else {
-    "Your move: dig BLOCK [BLOCK], or offer COINS BLOCK..."
-  }
-
-  board = screen.board(View(game, seat), @names())
+  view = View(game, @seat_of(client))
+  names = @names()
   deadline = @deadline else panic("every turn has a deadline")
-  seconds = max((deadline - Clock.monotonic()).ms().ceil_div(1000), 0)
-  heading = "Turn {game.turns_played + 1} of {shift_length}, {seconds}s left"
-  mail.tell(client, "\n{heading}\n{board}\n{prompt}")
+  heading = screen.heading(game.turns_played, deadline - Clock.monotonic())
+  prompt = screen.prompt(view, game.to_move(), names)
+  mail.tell(client, "\n{heading}\n{screen.board(view, names)}\n{prompt}")
 }
 
 pub fn Site.price(self, edit mail: Mail, client: ClientId, named: [Block]) {
