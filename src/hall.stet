@@ -82,35 +82,39 @@ pub fn connect() -> ClientId {
 }
 
 pub fn Hall.disconnect(edit self, edit mail: Mail, client: ClientId) {
+  // The time that a player has to come back runs from now.
+  claim before Site.disconnect(_, _, _, since) {
+    any Clock.monotonic() returned now { since == now }
+  }
+
   if @clients.at(client).site is some(name) {
-    @update_site(name, site => site.disconnect(edit mail, client))
+    @update_site(name, site => site.disconnect(edit mail, client, Clock.monotonic()))
   }
 
   @clients.remove(client)
 }
 
 pub fn Hall.run(edit self, edit mail: Mail, client: ClientId, command: Command) {
+  now = Clock.monotonic()
   match command {
     :join(site, name) => {
       @seat(client, site)
       if not @sites.has(site) { @make_room_for_site() }
-      @sites.get_or_insert(site, Site(site, @settings)).join(edit mail, client, name)
+      @sites.get_or_insert(site, Site(site, @settings, now)).join(edit mail, client, name, now)
     }
     :rejoin(name, key) => {
       @seat(client, name)
       edit site = @sites.get_to_edit(name) else fail Refusal.wrong_key
-      if site.rejoin(edit mail, client, key) is some(displaced) { @unseat(displaced) }
+      if site.rejoin(edit mail, client, key, now) is some(displaced) { @unseat(displaced) }
     }
     :hire(name, grade) => {
-      @update_site(@site_of(client), site => site.hire(edit mail, client, name, grade))
+      @update_site(@site_of(client), site => site.hire(edit mail, client, name, grade, now))
     }
     :fire(name) => @update_site(@site_of(client), site => site.fire(edit mail, client, name))
     :start => @update_site(@site_of(client), site => site.start(edit mail))
-    :play(move) => {
-      @update_site(@site_of(client), site => site.play(edit mail, client, move, Clock.monotonic()))
-    }
+    :play(move) => @update_site(@site_of(client), site => site.play(edit mail, client, move, now))
     :price(blocks) => @sites.at(@site_of(client)).price(edit mail, client, blocks)
-    :look => @sites.at(@site_of(client)).look(edit mail, client)
+    :look => @sites.at(@site_of(client)).look(edit mail, client, now)
     :leave => @leave(edit mail, client)
     :help => mail.tell(client, help.rules())
     :quit => {

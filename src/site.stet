@@ -1,4 +1,7 @@
 // A site is where one crew gathers and plays one game. It decides who is told what.
+//
+// The hall hands it the time of each event, as `now`. It reads the clock itself only to begin a
+// turn, so that the time that computer players took isn't charged to the next person.
 import codec
 import random
 import rate_limit { Bucket, BucketLimit }
@@ -34,10 +37,10 @@ type Presence = here(ClientId) | away(since: MonotonicTime) | gone | computer(Gr
 // connection's own pace can't prevent that, since anyone can open another.
 const arrival_pace = BucketLimit { n: 1, per: 1s, burst: 30 }
 
-fn new_allowance() -> Bucket { Bucket.full(arrival_pace, Clock.monotonic()) }
+fn new_allowance(now: MonotonicTime) -> Bucket { Bucket.full(arrival_pace, now) }
 
-fn count_arrival(edit allowance: Bucket) {
-  if allowance.try_take(arrival_pace, Clock.monotonic()) is :wait(_) { fail Refusal.too_often }
+fn count_arrival(edit allowance: Bucket, now: MonotonicTime) {
+  if allowance.try_take(arrival_pace, now) is :wait(_) { fail Refusal.too_often }
 }
 
 data Player {
@@ -169,10 +172,10 @@ spec fn Site.is_unattended_on(self, turn: Int) -> Bool {
     and @players.get(turn % game.holes.size)?.presence is some(:gone | :computer(_))
 }
 
-pub fn Site.new(name: Name, settings: Settings) -> Site {
+pub fn Site.new(name: Name, settings: Settings, now: MonotonicTime) -> Site {
   claim result.is_on_the_clock()
 
-  Site { name, settings, joins: new_allowance() }
+  Site { name, settings, joins: new_allowance(now) }
 }
 
 pub fn Site.is_finished(self) -> Bool {
@@ -225,14 +228,21 @@ fn Site.started_game(self) -> read Game {
 
 // ## Coming and going
 
-pub fn Site.join(edit self, edit mail: Mail, client: ClientId, name: Name) {
-  @admit(name, codec.hex(Random.bytes(16)), :here(client))
+pub fn Site.join(edit self, edit mail: Mail, client: ClientId, name: Name, now: MonotonicTime) {
+  @admit(name, codec.hex(Random.bytes(16)), :here(client), now)
   @announce(edit mail, "* {name} joins {@name}. The crew is {@crew()}.")
 }
 
-pub fn Site.hire(edit self, edit mail: Mail, client: ClientId, name: Name, grade: Grade) {
+pub fn Site.hire(
+  edit self,
+  edit mail: Mail,
+  client: ClientId,
+  name: Name,
+  grade: Grade,
+  now: MonotonicTime,
+) {
   hirer = @players[@seat_of(client)].name
-  @admit(name, none, :computer(grade))
+  @admit(name, none, :computer(grade), now)
   @announce(edit mail, "* {hirer} hires {name}. The crew is {@crew()}.")
 }
 
@@ -260,20 +270,26 @@ pub fn Site.fire(edit self, edit mail: Mail, client: ClientId, name: Str) {
   @announce(edit mail, "* {firer} fires {name}. The crew is {@crew()}.")
 }
 
-fn Site.admit(edit self, name: Name, take key: Text?, presence: Presence) {
+fn Site.admit(edit self, name: Name, take key: Text?, presence: Presence, now: MonotonicTime) {
   proved require (key is none) == (presence is :computer(_))
 
   if @game is not none { fail Refusal.already_started }
   if @players.size == max_players { fail Refusal.site_full }
   if @players.any(player => player.name == name) { fail Refusal.name_taken }
-  count_arrival(edit @joins)
+  count_arrival(edit @joins, now)
 
-  @players.push(Player { name, key, presence, rejoins: new_allowance() })
+  @players.push(Player { name, key, presence, rejoins: new_allowance(now) })
 }
 
 // Returns the client that had the seat until now, if any. A player often knows that their old
 // connection is dead before the server does.
-pub fn Site.rejoin(edit self, edit mail: Mail, client: ClientId, key: Str) -> ClientId? {
+pub fn Site.rejoin(
+  edit self,
+  edit mail: Mail,
+  client: ClientId,
+  key: Str,
+  now: MonotonicTime,
+) -> ClientId? {
   // A seat changes hands only for its own key, and then goes to whoever gave it.
   claim every seat, was in old @players { @players[seat] == was or was.key == key }
   claim if succeeds {
@@ -289,7 +305,7 @@ pub fn Site.rejoin(edit self, edit mail: Mail, client: ClientId, key: Str) -> Cl
   seat = @players.find_where(
     player => player.key is some(own) and sha256.constant_time_eq(own, key)
   ) else fail Refusal.wrong_key
-  count_arrival(edit @players[seat].rejoins)
+  count_arrival(edit @players[seat].rejoins, now)
 
   displaced = @players[seat].client()
   if displaced is some(other) {
@@ -299,19 +315,17 @@ pub fn Site.rejoin(edit self, edit mail: Mail, client: ClientId, key: Str) -> Cl
   @players[seat].presence = :here(client)
   @players[seat].has_missed_turn = false
   @announce(edit mail, "* {@players[seat].name} is back.")
-  @look(edit mail, client)
+  @look(edit mail, client, now)
   displaced
 }
 
-pub fn Site.disconnect(edit self, edit mail: Mail, client: ClientId) {
-  claim if old @game is not none {
-    any Clock.monotonic() returned now { @players[old @seat_of(client)].presence == :away(now) }
-  }
+pub fn Site.disconnect(edit self, edit mail: Mail, client: ClientId, now: MonotonicTime) {
+  claim if old @game is not none { @players[old @seat_of(client)].presence == :away(now) }
 
   if @game is none { return @leave(edit mail, client) }
 
   seat = @seat_of(client)
-  @players[seat].presence = :away(Clock.monotonic())
+  @players[seat].presence = :away(now)
   @announce(edit mail, "* {@players[seat].name} has lost the connection.")
 }
 
@@ -537,22 +551,23 @@ fn Site.begin_turn(edit self, edit mail: Mail) {
     @move_unattended(edit mail)
   }
 
-  @deadline = Clock.monotonic() + @settings.turn_time
+  now = Clock.monotonic()
+  @deadline = now + @settings.turn_time
   game = @started_game()
   if game.is_over() { return @announce(edit mail, report.results(game, @names())) }
 
   // allow(slow-guard): a site has at most four players
-  for client in @clients() { @show_board(edit mail, game, client) }
+  for client in @clients() { @show_board(edit mail, game, client, now) }
 }
 
 // ## Telling
 
-pub fn Site.look(self, edit mail: Mail, client: ClientId) {
+pub fn Site.look(self, edit mail: Mail, client: ClientId, now: MonotonicTime) {
   // allow(slow-guard): a site has at most four players
-  @show_board(edit mail, @game else fail Refusal.not_started, client)
+  @show_board(edit mail, @game else fail Refusal.not_started, client, now)
 }
 
-fn Site.show_board(self, edit mail: Mail, game: Game, client: ClientId) {
+fn Site.show_board(self, edit mail: Mail, game: Game, client: ClientId, now: MonotonicTime) {
   require game.holes.size == @players.size, @deadline is not none
   require @players.any(player => player.presence == :here(client))
   claim never panics
@@ -564,7 +579,7 @@ fn Site.show_board(self, edit mail: Mail, game: Game, client: ClientId) {
   view = View(game, @seat_of(client))
   names = @names()
   deadline = @deadline else panic("every turn has a deadline")
-  heading = screen.heading(game.turns_played, deadline - Clock.monotonic())
+  heading = screen.heading(game.turns_played, deadline - now)
   prompt = screen.prompt(view, game.to_move(), names)
   mail.tell(client, "\n{heading}\n{screen.board(view, names)}\n{prompt}")
 }
