@@ -15,6 +15,7 @@ const output_added = tasks.Notify.new()
 // What a client has yet to be sent. If `is_last` is set, its connection ends after that.
 pub data Outbox { text: Text = "", is_last: Bool = false }
 
+// Only `update_site` sets `site`, so that it always agrees with the sites' own lists.
 data Client { outbox: Outbox = Outbox {}, site: Name? = none }
 
 pub type Hall {
@@ -97,15 +98,15 @@ pub fn Hall.disconnect(edit self, edit mail: Mail, client: ClientId) {
 pub fn Hall.run(edit self, edit mail: Mail, client: ClientId, command: Command) {
   now = Clock.monotonic()
   match command {
-    :join(site, name) => {
-      @seat(client, site)
-      if not @sites.has(site) { @make_room_for_site() }
-      @sites.get_or_insert(site, Site(site, @settings, now)).join(edit mail, client, name, now)
+    :join(site_name, name) => {
+      @refuse_if_seated(client)
+      if not @sites.has(site_name) { @open_site(site_name, now) }
+      @update_site(site_name, site => site.join(edit mail, client, name, now))
     }
-    :rejoin(name, key) => {
-      @seat(client, name)
-      edit site = @sites.get_to_edit(name) else fail Refusal.wrong_key
-      if site.rejoin(edit mail, client, key, now) is some(displaced) { @unseat(displaced) }
+    :rejoin(site_name, key) => {
+      @refuse_if_seated(client)
+      if not @sites.has(site_name) { fail Refusal.wrong_key }
+      @update_site(site_name, site => site.rejoin(edit mail, client, key, now))
     }
     :hire(name, grade) => {
       @update_site(@site_of(client), site => site.hire(edit mail, client, name, grade, now))
@@ -126,16 +127,11 @@ pub fn Hall.run(edit self, edit mail: Mail, client: ClientId, command: Command) 
 
 fn Hall.leave(edit self, edit mail: Mail, client: ClientId) {
   @update_site(@site_of(client), site => site.leave(edit mail, client))
-  @unseat(client)
 }
 
-fn Hall.seat(edit self, client: ClientId, site: Name) {
-  edit seated = @clients.at_to_edit(client)
-  if seated.site is not none { fail Refusal.already_seated }
-  seated.site = site
+fn Hall.refuse_if_seated(self, client: ClientId) {
+  if @clients.at(client).site is not none { fail Refusal.already_seated }
 }
-
-fn Hall.unseat(edit self, client: ClientId) { @clients.at_to_edit(client).site = none }
 
 fn Hall.site_of(self, client: ClientId) -> Name {
   @clients.at(client).site else fail Refusal.not_seated
@@ -162,15 +158,15 @@ pub fn keep_time() {
 fn end_overdue_turn(name: Name) {
   change((hall, mail) => {
     if hall.sites.has(name) {
-      var idler: ClientId? = none
-      hall.update_site(name, site => {
-        // allow(slow-guard): it looks at four players and 13 columns
-        idler = site.end_turn_if_overdue(edit mail, Clock.monotonic())
-      })
-
-      if idler is some(client) { hall.unseat(client) }
+      // allow(slow-guard): it looks at four players and 13 columns
+      hall.update_site(name, site => site.end_turn_if_overdue(edit mail, Clock.monotonic()))
     }
   })
+}
+
+fn Hall.open_site(edit self, name: Name, now: MonotonicTime) {
+  @make_room_for_site()
+  @sites.put(name, Site(name, @settings, now))
 }
 
 // A game outlives its connections for a few turns, so abandoned ones could pile up. Once there are
@@ -184,12 +180,22 @@ fn Hall.make_room_for_site(edit self) {
   @sites.remove(dropped)
 }
 
-// If the update finishes the site, its name is free again and so are its players.
+// Every change to a site goes through here. However a connection gains or loses a seat, the hall
+// learns of it by comparing the site's clients before and after. A finished site closes, which
+// frees its name and all of its clients.
 fn Hall.update_site<E>(edit self, name: Name, update: fn(edit Site) fails E) {
   edit site = @sites.at_to_edit(name)
+  before = site.clients()
   update(edit site)
-  if not site.is_finished() { return }
+  is_finished = site.is_finished()
+  after = if is_finished { List<ClientId>() } else { site.clients() }
+  if is_finished { @sites.remove(name) }
 
-  for client in site.clients() { @unseat(client) }
-  @sites.remove(name)
+  for client in before {
+    if not after.has(client) { @clients.at_to_edit(client).site = none }
+  }
+
+  for client in after {
+    if not before.has(client) { @clients.at_to_edit(client).site = name }
+  }
 }

@@ -184,7 +184,14 @@ pub fn Site.is_finished(self) -> Bool {
   not @players.any(player => player.is_waited_for()) or (@game is some(game) and game.is_over())
 }
 
-pub fn Site.clients(self) -> List<ClientId> { @players.filter_map(player => player.client()) }
+pub fn Site.clients(self) -> List<ClientId> {
+  // The hall goes by this to tell who has gained or lost a seat.
+  claim every client: ClientId {
+    result.has(client) == any player in @players { player.presence == :here(client) }
+  }
+
+  @players.filter_map(player => player.client())
+}
 
 fn Site.has_company(self, client: ClientId) -> Bool {
   @players.any(player => player.presence is :here(other) and other != client)
@@ -281,15 +288,9 @@ fn Site.admit(edit self, name: Name, take key: Text?, presence: Presence, now: M
   @players.push(Player { name, key, presence, rejoins: new_allowance(now) })
 }
 
-// Returns the client that had the seat until now, if any. A player often knows that their old
-// connection is dead before the server does.
-pub fn Site.rejoin(
-  edit self,
-  edit mail: Mail,
-  client: ClientId,
-  key: Str,
-  now: MonotonicTime,
-) -> ClientId? {
+// Takes the seat from any connection that still has it, since a player often knows that their old
+// one is dead before the server does.
+pub fn Site.rejoin(edit self, edit mail: Mail, client: ClientId, key: Str, now: MonotonicTime) {
   // A seat changes hands only for its own key, and then goes to whoever gave it.
   claim every seat, was in old @players { @players[seat] == was or was.key == key }
   claim if succeeds {
@@ -307,8 +308,7 @@ pub fn Site.rejoin(
   ) else fail Refusal.wrong_key
   count_arrival(edit @players[seat].rejoins, now)
 
-  displaced = @players[seat].client()
-  if displaced is some(other) {
+  if @players[seat].client() is some(other) {
     mail.tell(other, "Your seat has moved to another connection.")
   }
 
@@ -316,7 +316,6 @@ pub fn Site.rejoin(
   @players[seat].has_missed_turn = false
   @announce(edit mail, "* {@players[seat].name} is back.")
   @look(edit mail, client, now)
-  displaced
 }
 
 pub fn Site.disconnect(edit self, edit mail: Mail, client: ClientId, now: MonotonicTime) {
@@ -429,8 +428,7 @@ pub fn Site.is_overdue(self, now: MonotonicTime) -> Bool {
   @deadline is some(deadline) and deadline <= now
 }
 
-// Returns the client that has lost its seat for missing turns, if any.
-pub fn Site.end_turn_if_overdue(edit self, edit mail: Mail, now: MonotonicTime) -> ClientId? {
+pub fn Site.end_turn_if_overdue(edit self, edit mail: Mail, now: MonotonicTime) {
   require not @is_finished()
   claim never panics  // Its change would be undone, and the game stuck on this turn.
   claim if old @deadline is some(deadline) and now >= deadline {
@@ -443,7 +441,7 @@ pub fn Site.end_turn_if_overdue(edit self, edit mail: Mail, now: MonotonicTime) 
   claim every seat, was in old @players {
     @players[seat].presence == was.presence
       or (was.presence is :away(since) and now - since >= @settings.turn_time)
-      or (was.presence is :here(client) and was.has_missed_turn and result == client)
+      or (was.presence is :here(_) and was.has_missed_turn and @players[seat].presence is :gone)
   }
 
   // The turn is held against its own seat alone, whose moves are then too late for a while.
@@ -464,36 +462,33 @@ pub fn Site.end_turn_if_overdue(edit self, edit mail: Mail, now: MonotonicTime) 
       if game.is_turn_of(seat) and was.presence is :here(client) {
         if was.has_missed_turn
             and any player in old @players { player.presence is :here(other) and other != client } {
-          @players[seat].presence is :gone and result == client
+          @players[seat].presence is :gone
         } else {
-          @players[seat].presence == was.presence and result is none
+          @players[seat].presence == was.presence
         }
       }
     }
   }
 
-  if not @is_overdue(now) { return none }
+  if not @is_overdue(now) { return }
 
   seat = @started_game().to_move()
   if @players[seat].presence is :away(since) and now - since >= @settings.turn_time {
     @players[seat].presence = :gone
   }
 
-  var idler: ClientId? = none
   if @players[seat].has_missed_turn
       and @players[seat].presence is :here(client)
       and @has_company(client) {
     @announce(edit mail, "* {@players[seat].name} has missed too many turns, and leaves.")
     mail.tell(client, "Come back with: {@rejoin_line(seat)}")
     @players[seat].presence = :gone
-    idler = client
   }
 
   @players[seat].has_missed_turn = true
   @players[seat].late_until = now + @settings.late_time()
   @move_unattended(edit mail)
   @begin_turn(edit mail)
-  idler
 }
 
 // Takes a turn that no person will. A computer player makes its own move, and the foreman stands in
