@@ -2,14 +2,12 @@
 //
 // The hall hands it the time of each event, as `now`. It reads the clock itself only to begin a
 // turn, so that the time that computer players took isn't charged to the next person.
-import codec
 import random
-import rate_limit { Bucket, BucketLimit }
-import sha256
-import ./bank { Seat, honors, max_players }
+import ./bank { Seat, honors }
 import ./block { Block }
 import ./command { Name }
 import ./computer { Grade }
+import ./crew { Crew, Presence, new_key }
 import ./foreman
 import ./game { Game, Move }
 import ./geology
@@ -29,58 +27,22 @@ pub data Settings { seed: Int?, turn_time: Duration }
 // its seat is taken to be for that turn.
 fn Settings.late_time(self) -> Duration { min(5s, @turn_time / 2) }
 
-// The game waits one turn's time for a player who is away, and not at all for one who is gone. A
-// computer player has no connection, and moves at once.
-type Presence = here(ClientId) | away(since: MonotonicTime) | gone | computer(Grade)
-
-// The crew hears of each arrival and departure, so a flood of them would fill a player's outbox. A
-// connection's own pace can't prevent that, since anyone can open another.
-const arrival_pace = BucketLimit { n: 1, per: 1s, burst: 30 }
-
-fn new_allowance(now: MonotonicTime) -> Bucket { Bucket.full(arrival_pace, now) }
-
-fn count_arrival(edit allowance: Bucket, now: MonotonicTime) {
-  if allowance.try_take(arrival_pace, now) is :wait(_) { fail Refusal.too_often }
-}
-
-data Player {
-  name: Name,
-  key: Text?,  // Whoever has it can take the seat. A computer player has none.
-  presence: Presence,
-  rejoins: Bucket,  // Each seat has its own, or one player could keep another out.
-  has_missed_turn: Bool = false,  // since they last moved or rejoined
-  late_until: MonotonicTime? = none,  // Before this, their moves are refused.
-}
-
-fn Player.client(self) -> ClientId? {
-  if @presence is :here(client) { client } else { none }
-}
-
-fn Player.is_waited_for(self) -> Bool { @presence is :here(_) | :away(_) }
-
-fn Player.is_late(self, now: MonotonicTime) -> Bool { @late_until is some(until) and now < until }
-
-// A player's seat is their place in `players`, which doesn't change once there's a game.
 pub type Site {
   name: Name,
   settings: Settings,
-  joins: Bucket,
-  players: List<Player> = [],
+  crew: Crew,
   game: Game? = none,
   deadline: MonotonicTime? = none,  // for the current turn
 }
-  claim if @game is some(game) { game.holes.size == @players.size } else { @deadline is none }
-
-  // Every person has a key, and no computer player has one.
-  claim every player in @players { (player.key is none) == (player.presence is :computer(_)) }
+  claim if @game is some(game) { game.holes.size == @crew.players.size } else { @deadline is none }
 
   // Once there's a game, nobody can take over a computer player's seat, or hand theirs to one.
   claim every pub method {
     if old @game is not none {
-      every seat, was in old @players {
-        @players[seat].name == was.name
-          and @players[seat].key == was.key
-          and (was.key is not none or @players[seat].presence == was.presence)
+      every seat, was in old @crew.players {
+        @crew.players[seat].name == was.name
+          and @crew.players[seat].key == was.key
+          and (was.key is not none or @crew.players[seat].presence == was.presence)
       }
     }
   }
@@ -103,7 +65,7 @@ pub type Site {
   // This is so between calls from the hall, but not in the middle of one. With no person left, the
   // hall closes the site.
   claim every pub method {
-    if (old self).is_on_the_clock() { @is_on_the_clock() or not @has_a_person() }
+    if (old self).is_on_the_clock() { @is_on_the_clock() or not @crew.has_a_person() }
   }
 
   // The game isn't swapped for another, which could pay a bounty again.
@@ -122,21 +84,21 @@ pub type Site {
   // Nor is there another way for a player to be given up on.
   claim every pub method except [leave, end_turn_if_overdue] {
     if old @game is not none {
-      every seat, was in old @players {
-        @players[seat].presence is not :gone or was.presence is :gone
+      every seat, was in old @crew.players {
+        @crew.players[seat].presence is not :gone or was.presence is :gone
       }
     }
   }
 
   // Only the clock counts a turn as missed, or decides how long a seat's moves are too late.
   claim if @game is none {
-    every player in @players { not player.has_missed_turn and player.late_until is none }
+    every player in @crew.players { not player.has_missed_turn and player.late_until is none }
   }
   claim every pub method except [end_turn_if_overdue] {
     if old @game is not none {
-      every seat, was in old @players {
-        @players[seat].late_until == was.late_until
-          and (was.has_missed_turn or not @players[seat].has_missed_turn)
+      every seat, was in old @crew.players {
+        @crew.players[seat].late_until == was.late_until
+          and (was.has_missed_turn or not @crew.players[seat].has_missed_turn)
       }
     }
   }
@@ -144,21 +106,19 @@ pub type Site {
   // Only a move or a rejoin makes up for a missed turn.
   claim every pub method except [play, rejoin] {
     if old @game is not none {
-      every seat, was in old @players { @players[seat].has_missed_turn or not was.has_missed_turn }
+      every seat, was in old @crew.players {
+        @crew.players[seat].has_missed_turn or not was.has_missed_turn
+      }
     }
   }
 
 // A game in progress has a deadline. It isn't waiting for a computer player, or one who is gone.
 spec fn Site.is_on_the_clock(self) -> Bool {
   if @game is some(game) and game.has_turns_left() {
-    @deadline is not none and every seat, player in @players {
+    @deadline is not none and every seat, player in @crew.players {
       if game.is_turn_of(seat) { player.presence is :here(_) | :away(_) }
     }
   }
-}
-
-spec fn Site.has_a_person(self) -> Bool {
-  any player in @players { player.presence is :here(_) | :away(_) }
 }
 
 spec fn follows(before: Game, after: Game) -> Bool {
@@ -169,61 +129,36 @@ spec fn follows(before: Game, after: Game) -> Bool {
 
 spec fn Site.is_unattended_on(self, turn: Int) -> Bool {
   @game is some(game)
-    and @players.get(turn % game.holes.size)?.presence is some(:gone | :computer(_))
+    and @crew.players.get(turn % game.holes.size)?.presence is some(:gone | :computer(_))
 }
 
 pub fn Site.new(name: Name, settings: Settings, now: MonotonicTime) -> Site {
   claim result.is_on_the_clock()
 
-  Site { name, settings, joins: new_allowance(now) }
+  Site { name, settings, crew: Crew(now) }
 }
 
 pub fn Site.is_finished(self) -> Bool {
-  claim result == (not @has_a_person() or (@game is some(game) and not game.has_turns_left()))
+  claim result == (not @crew.has_a_person() or (@game is some(game) and not game.has_turns_left()))
 
-  not @players.any(player => player.is_waited_for()) or (@game is some(game) and game.is_over())
+  not @crew.players.any(player => player.is_waited_for())
+    or (@game is some(game) and game.is_over())
 }
 
 pub fn Site.clients(self) -> List<ClientId> {
   // The hall goes by this to tell who has gained or lost a seat.
   claim every client: ClientId {
-    result.has(client) == any player in @players { player.presence == :here(client) }
+    result.has(client) == any player in @crew.players { player.presence == :here(client) }
   }
 
-  @players.filter_map(player => player.client())
-}
-
-fn Site.has_company(self, client: ClientId) -> Bool {
-  @players.any(player => player.presence is :here(other) and other != client)
+  @crew.clients()
 }
 
 pub fn Site.turns_played(self) -> Int { @game?.turns_played else 0 }
 
-fn Site.names(self) -> List<Text> { @players.map(player => "{player.name}") }
-
-// Such as "ann, rex (rookie)".
-fn Site.crew(self) -> Text {
-  entries = @players.map(player => {
-    if player.presence is :computer(grade) {
-      "{player.name} ({grade.name})"
-    } else {
-      "{player.name}"
-    }
-  })
-
-  entries.join(", ")
-}
-
-fn Site.seat_of(self, client: ClientId) -> Seat {
-  claim result < @players.size and @players[result].presence == :here(client)
-
-  @players.find_where(player => player.presence == :here(client))
-    else panic("the hall passes on only a site's own clients")
-}
-
 // What a person types to get their seat back.
 fn Site.rejoin_line(self, seat: Seat) -> Text {
-  "rejoin {@name} {@players[seat].key else panic("every person has a key")}"
+  "rejoin {@name} {@crew.players[seat].key else panic("every person has a key")}"
 }
 
 fn Site.started_game(self) -> read Game {
@@ -236,8 +171,8 @@ fn Site.started_game(self) -> read Game {
 // ## Coming and going
 
 pub fn Site.join(edit self, edit mail: Mail, client: ClientId, name: Name, now: MonotonicTime) {
-  @admit(name, codec.hex(Random.bytes(16)), :here(client), now)
-  @announce(edit mail, "* {name} joins {@name}. The crew is {@crew()}.")
+  @admit(name, new_key(), :here(client), now)
+  @announce(edit mail, "* {name} joins {@name}. The crew is {@crew.roster()}.")
 }
 
 pub fn Site.hire(
@@ -248,107 +183,101 @@ pub fn Site.hire(
   grade: Grade,
   now: MonotonicTime,
 ) {
-  hirer = @players[@seat_of(client)].name
+  hirer = @crew.players[@crew.seat_of(client)].name
   @admit(name, none, :computer(grade), now)
-  @announce(edit mail, "* {hirer} hires {name}. The crew is {@crew()}.")
+  @announce(edit mail, "* {hirer} hires {name}. The crew is {@crew.roster()}.")
 }
 
 pub fn Site.fire(edit self, edit mail: Mail, client: ClientId, name: Str) {
   // It takes out one computer player, and the others keep their order.
   claim succeeds
-    == (old @game is none
-      and any player in old @players { player.name == name and player.presence is :computer(_) })
+    == (old @game is none and any player in old @crew.players {
+      player.name == name and player.presence is :computer(_)
+    })
+
   claim if fails {
     self == old self
   } else {
-    any seat in 0..old @players.size {
-      (old @players)[seat].name == name
-        and (old @players)[seat].presence is :computer(_)
-        and @players == (old @players)[..seat] + (old @players)[seat + 1..]
+    any seat in 0..old @crew.players.size {
+      (old @crew.players)[seat].name == name
+        and (old @crew.players)[seat].presence is :computer(_)
+        and @crew.players == (old @crew.players)[..seat] + (old @crew.players)[seat + 1..]
     }
   }
 
   if @game is not none { fail Refusal.already_started }
-  firer = @players[@seat_of(client)].name
-  seat = @players.find_where(player => player.name == name and player.presence is :computer(_))
-    else fail Refusal.not_a_computer
-
-  _ = @players.remove(seat)
-  @announce(edit mail, "* {firer} fires {name}. The crew is {@crew()}.")
+  firer = @crew.players[@crew.seat_of(client)].name
+  @crew.remove_computer(name)
+  @announce(edit mail, "* {firer} fires {name}. The crew is {@crew.roster()}.")
 }
 
 fn Site.admit(edit self, name: Name, take key: Text?, presence: Presence, now: MonotonicTime) {
   proved require (key is none) == (presence is :computer(_))
 
   if @game is not none { fail Refusal.already_started }
-  if @players.size == max_players { fail Refusal.site_full }
-  if @players.any(player => player.name == name) { fail Refusal.name_taken }
-  count_arrival(edit @joins, now)
-
-  @players.push(Player { name, key, presence, rejoins: new_allowance(now) })
+  @crew.admit(name, key, presence, now)
 }
 
 // Takes the seat from any connection that still has it, since a player often knows that their old
 // one is dead before the server does.
 pub fn Site.rejoin(edit self, edit mail: Mail, client: ClientId, key: Str, now: MonotonicTime) {
   // A seat changes hands only for its own key, and then goes to whoever gave it.
-  claim every seat, was in old @players { @players[seat] == was or was.key == key }
+  claim every seat, was in old @crew.players { @crew.players[seat] == was or was.key == key }
   claim if succeeds {
-    any player in @players {
+    any player in @crew.players {
       player.key == key and player.presence == :here(client) and not player.has_missed_turn
     }
   }
 
   claim if fails {
-    every seat, was in old @players { @players[seat].has_missed_turn == was.has_missed_turn }
+    every seat, was in old @crew.players {
+      @crew.players[seat].has_missed_turn == was.has_missed_turn
+    }
   }
 
-  seat = @players.find_where(
-    player => player.key is some(own) and sha256.constant_time_eq(own, key)
-  ) else fail Refusal.wrong_key
-  count_arrival(edit @players[seat].rejoins, now)
-
-  if @players[seat].client() is some(other) {
+  was = @crew.readmit(client, key, now)
+  if was.client() is some(other) {
     mail.tell(other, "Your seat has moved to another connection.")
   }
 
-  @players[seat].presence = :here(client)
-  @players[seat].has_missed_turn = false
-  @announce(edit mail, "* {@players[seat].name} is back.")
+  @announce(edit mail, "* {was.name} is back.")
   @look(edit mail, client, now)
 }
 
 pub fn Site.disconnect(edit self, edit mail: Mail, client: ClientId, now: MonotonicTime) {
-  claim if old @game is not none { @players[old @seat_of(client)].presence == :away(now) }
+  claim if old @game is not none {
+    @crew.players[old @crew.seat_of(client)].presence == :away(now)
+  }
 
   if @game is none { return @leave(edit mail, client) }
 
-  seat = @seat_of(client)
-  @players[seat].presence = :away(now)
-  @announce(edit mail, "* {@players[seat].name} has lost the connection.")
+  seat = @crew.seat_of(client)
+  @crew.mark_away(seat, now)
+  @announce(edit mail, "* {@crew.players[seat].name} has lost the connection.")
 }
 
 pub fn Site.leave(edit self, edit mail: Mail, client: ClientId) {
   // Leaving doesn't cost another player their turn.
-  claim if old @game is some(game) and not game.is_turn_of(old @seat_of(client)) {
+  claim if old @game is some(game) and not game.is_turn_of(old @crew.seat_of(client)) {
     @game == old @game
   }
 
   // It gives up the leaver's seat, and no other.
   claim if old @game is not none {
-    every seat, was in old @players {
-      @players[seat].presence == if seat == old @seat_of(client) { :gone } else { was.presence }
+    every seat, was in old @crew.players {
+      @crew.players[seat].presence
+        == if seat == old @crew.seat_of(client) { :gone } else { was.presence }
     }
   }
 
-  seat = @seat_of(client)
-  @announce(edit mail, "* {@players[seat].name} leaves.")
+  seat = @crew.seat_of(client)
+  @announce(edit mail, "* {@crew.players[seat].name} leaves.")
   if @game is none {
-    _ = @players.remove(seat)
+    @crew.remove(seat)
     return
   }
 
-  @players[seat].presence = :gone
+  @crew.mark_gone(seat)
   if @started_game().to_move() == seat and not @is_finished() { @begin_turn(edit mail) }
 }
 
@@ -361,23 +290,23 @@ pub fn Site.start(edit self, edit mail: Mail) {
   }
 
   if @game is not none { fail Refusal.already_started }
-  if @players.size < 2 { fail Refusal.too_few_players }
+  if @crew.players.size < 2 { fail Refusal.too_few_players }
 
   var rng = random.new(
     if @settings.seed is some(seed) { i128(seed) } else { i128(Random.bytes(8).load_le64(0)) }
   )
   terrain = geology.new_terrain(edit rng)
-  @begin_shift(edit mail, Game(terrain, geology.drill(edit rng, terrain, @players.size)))
+  @begin_shift(edit mail, Game(terrain, geology.drill(edit rng, terrain, @crew.players.size)))
 }
 
 fn Site.begin_shift(edit self, edit mail: Mail, take game: Game) {
-  require game.holes.size == @players.size
+  require game.holes.size == @crew.players.size
 
   @game = game
-  @announce(edit mail, "* The shift begins. The order is {@crew()}.")
+  @announce(edit mail, "* The shift begins. The order is {@crew.roster()}.")
   @announce(edit mail, help.legend())
   for client in @clients() {
-    mail.tell(client, "If you're cut off, come back with: {@rejoin_line(@seat_of(client))}")
+    mail.tell(client, "If you're cut off, come back with: {@rejoin_line(@crew.seat_of(client))}")
   }
 
   @begin_turn(edit mail)
@@ -386,30 +315,31 @@ fn Site.begin_shift(edit self, edit mail: Mail, take game: Game) {
 pub fn Site.play(edit self, edit mail: Mail, client: ClientId, move: Move, now: MonotonicTime) {
   claim succeeds
     == (old @game is some(game)
-      and game.allows(old @seat_of(client), move)
-      and not (old @players)[old @seat_of(client)].is_late(now))
+      and game.allows(old @crew.seat_of(client), move)
+      and not (old @crew.players)[old @crew.seat_of(client)].is_late(now))
   claim if succeeds { @turns_played() > old @turns_played() }
   claim before Game.play(game, mover, played) {
     if not Game.play called {
-      old @game == game and mover == old @seat_of(client) and played == move
+      old @game == game and mover == old @crew.seat_of(client) and played == move
     }
   }
 
   claim if fails { self == old self and mail == old mail }
   claim (fails :too_late)
-    == ((old @players)[old @seat_of(client)].late_until is some(until) and now < until)
+    == ((old @crew.players)[old @crew.seat_of(client)].late_until is some(until) and now < until)
 
   // It makes up for the mover's missed turn, and nobody else's.
   claim if succeeds {
-    every seat, was in old @players {
-      @players[seat].has_missed_turn == (was.has_missed_turn and seat != old @seat_of(client))
+    every seat, was in old @crew.players {
+      @crew.players[seat].has_missed_turn
+        == (was.has_missed_turn and seat != old @crew.seat_of(client))
     }
   }
 
-  seat = @seat_of(client)
-  if @players[seat].is_late(now) { fail Refusal.too_late }
+  seat = @crew.seat_of(client)
+  if @crew.players[seat].is_late(now) { fail Refusal.too_late }
   @make_move(edit mail, seat, move)
-  @players[seat].has_missed_turn = false
+  @crew.make_up_missed_turn(seat)
   prove @turns_played() == old @turns_played() + 1  // Without this, the search is a long one.
   @begin_turn(edit mail)
 }
@@ -420,7 +350,7 @@ fn Site.make_move(edit self, edit mail: Mail, seat: Seat, move: Move) {
   before = @game else fail Refusal.not_started
   var after = before
   after.play(seat, move)
-  @announce(edit mail, report.of_move(before, move, after, @names()))
+  @announce(edit mail, report.of_move(before, move, after, @crew.names()))
   @game = after
 }
 
@@ -438,33 +368,36 @@ pub fn Site.end_turn_if_overdue(edit self, edit mail: Mail, now: MonotonicTime) 
   }
 
   // Nobody is given up on until they've had a whole turn's time to come back, or missed two turns.
-  claim every seat, was in old @players {
-    @players[seat].presence == was.presence
+  claim every seat, was in old @crew.players {
+    @crew.players[seat].presence == was.presence
       or (was.presence is :away(since) and now - since >= @settings.turn_time)
-      or (was.presence is :here(_) and was.has_missed_turn and @players[seat].presence is :gone)
+      or (was.presence is :here(_)
+        and was.has_missed_turn
+        and @crew.players[seat].presence is :gone)
   }
 
   // The turn is held against its own seat alone, whose moves are then too late for a while.
   claim if old @is_overdue(now) and old @game is some(game) {
-    every seat, was in old @players {
+    every seat, was in old @crew.players {
       if game.is_turn_of(seat) {
-        @players[seat].has_missed_turn
-          and @players[seat].late_until == now + min(5s, @settings.turn_time / 2)
+        @crew.players[seat].has_missed_turn
+          and @crew.players[seat].late_until == now + min(5s, @settings.turn_time / 2)
       } else {
-        @players[seat] == was
+        @crew.players[seat] == was
       }
     }
   }
 
   // A second missed turn costs a connected player their seat, just when another is kept waiting.
   claim if old @is_overdue(now) and old @game is some(game) {
-    every seat, was in old @players {
+    every seat, was in old @crew.players {
       if game.is_turn_of(seat) and was.presence is :here(client) {
-        if was.has_missed_turn
-            and any player in old @players { player.presence is :here(other) and other != client } {
-          @players[seat].presence is :gone
+        if was.has_missed_turn and any player in old @crew.players {
+          player.presence is :here(other) and other != client
+        } {
+          @crew.players[seat].presence is :gone
         } else {
-          @players[seat].presence == was.presence
+          @crew.players[seat].presence == was.presence
         }
       }
     }
@@ -473,20 +406,19 @@ pub fn Site.end_turn_if_overdue(edit self, edit mail: Mail, now: MonotonicTime) 
   if not @is_overdue(now) { return }
 
   seat = @started_game().to_move()
-  if @players[seat].presence is :away(since) and now - since >= @settings.turn_time {
-    @players[seat].presence = :gone
+  if @crew.players[seat].presence is :away(since) and now - since >= @settings.turn_time {
+    @crew.mark_gone(seat)
   }
 
-  if @players[seat].has_missed_turn
-      and @players[seat].presence is :here(client)
-      and @has_company(client) {
-    @announce(edit mail, "* {@players[seat].name} has missed too many turns, and leaves.")
+  if @crew.players[seat].has_missed_turn
+      and @crew.players[seat].presence is :here(client)
+      and @crew.has_company(client) {
+    @announce(edit mail, "* {@crew.players[seat].name} has missed too many turns, and leaves.")
     mail.tell(client, "Come back with: {@rejoin_line(seat)}")
-    @players[seat].presence = :gone
+    @crew.mark_gone(seat)
   }
 
-  @players[seat].has_missed_turn = true
-  @players[seat].late_until = now + @settings.late_time()
+  @crew.miss_turn(seat, now + @settings.late_time())
   @move_unattended(edit mail)
   @begin_turn(edit mail)
 }
@@ -499,7 +431,7 @@ fn Site.move_unattended(edit self, edit mail: Mail) {
   // If the move were refused, the game would be stuck on this turn.
   claim Site.make_move never failed
   claim never panics
-  claim @turns_played() == old @turns_played() + 1 and @players == old @players
+  claim @turns_played() == old @turns_played() + 1 and @crew.players == old @crew.players
   claim if old @game is some(before) { @game is some(after) and follows(before, after) }
 
   // A computer player takes only its own turn, with its own view, and the foreman never takes it.
@@ -507,7 +439,7 @@ fn Site.move_unattended(edit self, edit mail: Mail) {
     old @game is some(game)
       and game.is_turn_of(mover)
       and played
-        == if (old @players)[mover].presence is :computer(grade) {
+        == if (old @crew.players)[mover].presence is :computer(grade) {
           computer.choose(grade, View(game, mover))
         } else {
           Move.dig(foreman.choose(View(game, mover)))
@@ -516,12 +448,12 @@ fn Site.move_unattended(edit self, edit mail: Mail) {
 
   seat = @started_game().to_move()
   view = View(@started_game(), seat)
-  move: Move = if @players[seat].presence is :computer(grade) {
+  move: Move = if @crew.players[seat].presence is :computer(grade) {
     // What its view allows, the game allows too.
     proof computer.its_move_is_legal(grade, @started_game())
     computer.choose(grade, view)
   } else {
-    @announce(edit mail, "* The foreman takes {@players[seat].name}'s turn.")
+    @announce(edit mail, "* The foreman takes {@crew.players[seat].name}'s turn.")
     :dig(foreman.choose(view))
   }
 
@@ -534,12 +466,12 @@ fn Site.begin_turn(edit self, edit mail: Mail) {
   require @game is not none
   claim never panics
   claim @turns_played() >= old @turns_played()
-  claim @is_on_the_clock() or not @has_a_person()
-  claim @players == old @players and @settings == old @settings
+  claim @is_on_the_clock() or not @crew.has_a_person()
+  claim @crew.players == old @crew.players and @settings == old @settings
   claim if old @game is some(before) { @game is some(after) and follows(before, after) }
   claim every turn in old @turns_played()..@turns_played() { @is_unattended_on(turn) }
 
-  while not @is_finished() and not @players[@started_game().to_move()].is_waited_for() {
+  while not @is_finished() and not @crew.players[@started_game().to_move()].is_waited_for() {
     invariant if old @game is some(before) { @game is some(after) and follows(before, after) }
     invariant every turn in old @turns_played()..@turns_played() { @is_unattended_on(turn) }
 
@@ -549,7 +481,9 @@ fn Site.begin_turn(edit self, edit mail: Mail) {
   now = Clock.monotonic()
   @deadline = now + @settings.turn_time
   game = @started_game()
-  if game.is_over() { return @announce(edit mail, report.results(game, @names())) }
+  if game.is_over() {
+    return @announce(edit mail, report.results(game, @crew.names()))
+  }
 
   // allow(slow-guard): a site has at most four players
   for client in @clients() { @show_board(edit mail, game, client, now) }
@@ -563,16 +497,16 @@ pub fn Site.look(self, edit mail: Mail, client: ClientId, now: MonotonicTime) {
 }
 
 fn Site.show_board(self, edit mail: Mail, game: Game, client: ClientId, now: MonotonicTime) {
-  require game.holes.size == @players.size, @deadline is not none
-  require @players.any(player => player.presence == :here(client))
+  require game.holes.size == @crew.players.size, @deadline is not none
+  require @crew.players.any(player => player.presence == :here(client))
   claim never panics
 
   // A seat's board is addressed only to the connection that has the seat.
-  claim before screen.board(shown, _) { shown == View(game, @seat_of(client)) }
+  claim before screen.board(shown, _) { shown == View(game, @crew.seat_of(client)) }
   claim before Mail.tell(_, receiver, _) { receiver == client }
 
-  view = View(game, @seat_of(client))
-  names = @names()
+  view = View(game, @crew.seat_of(client))
+  names = @crew.names()
   deadline = @deadline else panic("every turn has a deadline")
   heading = screen.heading(game.turns_played, deadline - now)
   prompt = screen.prompt(view, game.to_move(), names)
@@ -587,7 +521,7 @@ pub fn Site.price(self, edit mail: Mail, client: ClientId, named: [Block]) {
   // The asker gets one letter, with the price by their own view. Nobody else gets anything.
   claim Mail.tell.calls.size == if succeeds { 1 } else { 0 }
   claim before Price.new(seen, blocks) {
-    @game is some(game) and seen == View(game, @seat_of(client)) and blocks == named
+    @game is some(game) and seen == View(game, @crew.seat_of(client)) and blocks == named
   }
 
   claim before Mail.tell(_, receiver, text) {
@@ -595,7 +529,7 @@ pub fn Site.price(self, edit mail: Mail, client: ClientId, named: [Block]) {
   }
 
   game = @game else fail Refusal.not_started
-  mail.tell(client, Price(View(game, @seat_of(client)), named).line())
+  mail.tell(client, Price(View(game, @crew.seat_of(client)), named).line())
 }
 
 fn Site.announce(self, edit mail: Mail, text: Str) {
