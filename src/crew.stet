@@ -1,5 +1,7 @@
 // The players at one site: their seats, their keys and their connections. Nothing here knows of the
 // game, reads the clock or tells anyone anything.
+part absence
+
 import codec
 import rate_limit { Bucket, BucketLimit }
 import sha256
@@ -28,10 +30,6 @@ pub fn Player.client(self) -> ClientId? {
 
 pub fn Player.is_waited_for(self) -> Bool { @presence is :here(_) | :away(_) }
 
-pub fn Player.is_late(self, now: MonotonicTime) -> Bool {
-  @late_until is some(until) and now < until
-}
-
 // A player's seat is their place in `players`.
 pub type Crew { pub readonly players: List<Player> = [], joins: Bucket }
   // Every person has a key, and no computer player has one.
@@ -48,10 +46,6 @@ pub spec fn Crew.has_a_person(self) -> Bool {
 }
 
 pub fn Crew.clients(self) -> List<ClientId> { @players.filter_map(player => player.client()) }
-
-pub fn Crew.has_company(self, client: ClientId) -> Bool {
-  @players.any(player => player.presence is :here(other) and other != client)
-}
 
 pub fn Crew.seat_of(self, client: ClientId) -> Seat {
   claim result < @players.size and @players[result].presence == :here(client)
@@ -132,10 +126,3 @@ pub fn Crew.mark_gone(edit self, seat: Seat) {
 pub spec fn Crew.is_person_in(self, seat: Seat) -> Bool {
   seat < @players.size and @players[seat].presence is not :computer(_)
 }
-
-pub fn Crew.miss_turn(edit self, seat: Seat, late_until: MonotonicTime) {
-  @players[seat].has_missed_turn = true
-  @players[seat].late_until = late_until
-}
-
-pub fn Crew.make_up_missed_turn(edit self, seat: Seat) { @players[seat].has_missed_turn = false }

@@ -23,10 +23,6 @@ import ./view { View }
 // With a seed, every game is dealt the same hill.
 pub data Settings { seed: Int?, turn_time: Duration }
 
-// Nobody can tell which turn a line was meant for. For this long after a turn runs out, a move from
-// its seat is taken to be for that turn.
-fn Settings.late_time(self) -> Duration { min(5s, @turn_time / 2) }
-
 pub type Site {
   name: Name,
   settings: Settings,
@@ -406,21 +402,20 @@ pub fn Site.end_turn_if_overdue(edit self, edit mail: Mail, now: MonotonicTime) 
   if not @is_overdue(now) { return }
 
   seat = @started_game().to_move()
-  if @crew.players[seat].presence is :away(since) and now - since >= @settings.turn_time {
-    @crew.mark_gone(seat)
+  if @crew.miss_turn(seat, now, @settings.turn_time) is :unseated(client) {
+    @tell_of_unseating(edit mail, seat, client)
   }
 
-  if @crew.players[seat].has_missed_turn
-      and @crew.players[seat].presence is :here(client)
-      and @crew.has_company(client) {
-    @announce(edit mail, "* {@crew.players[seat].name} has missed too many turns, and leaves.")
-    mail.tell(client, "Come back with: {@rejoin_line(seat)}")
-    @crew.mark_gone(seat)
-  }
-
-  @crew.miss_turn(seat, now + @settings.late_time())
   @move_unattended(edit mail)
   @begin_turn(edit mail)
+}
+
+// `client` has just lost the seat, so it no longer hears what the crew does.
+fn Site.tell_of_unseating(self, edit mail: Mail, seat: Seat, client: ClientId) {
+  notice = "* {@crew.players[seat].name} has missed too many turns, and leaves."
+  @announce(edit mail, notice)
+  mail.tell(client, notice)
+  mail.tell(client, "Come back with: {@rejoin_line(seat)}")
 }
 
 // Takes a turn that no person will. A computer player makes its own move, and the foreman stands in
