@@ -32,103 +32,25 @@ pub type Site {
   game: Game? = none,
   deadline: MonotonicTime? = none,  // for the current turn
 }
-  claim if @game is some(game) { game.holes.size == @crew.players.size } else { @deadline is none }
+  claim if @game is some(game) { game.holes.size == @crew.players.size } else { @is_untimed() }
 
-  // Once there's a game, nobody can take over a computer player's seat, or hand theirs to one.
+  // Each rule that's named here is spelled out at the end of the part that it's about.
   claim every pub method {
-    if old @game is not none {
-      every seat, was in old @crew.players {
-        @crew.players[seat].name == was.name
-          and @crew.players[seat].key == was.key
-          and (was.key is not none or @crew.players[seat].presence == was.presence)
-      }
-    }
-  }
-
-  // Nothing that anyone does moves the deadline or changes the game, unless it ends the turn.
-  claim every pub method {
-    if old @game is some(before) and before.has_turns_left() {
-      @turns_played() > before.turns_played or (@game == old @game and @deadline == old @deadline)
-    }
+    keeps_seats(old self, self) and keeps_turns(old self, self) and keeps_time(old self, self)
   }
 
   // Each new turn has exactly one turn's time.
-  claim every pub method { @settings == old @settings }
   claim every pub method {
     if @game != old @game {
       any Clock.monotonic() returned now { @deadline == now + @settings.turn_time }
     }
   }
 
-  // This is so between calls from the hall, but not in the middle of one. With no person left, the
-  // hall closes the site.
-  claim every pub method {
-    if (old self).is_on_the_clock() { @is_on_the_clock() or not @crew.has_a_person() }
-  }
-
-  // The game isn't swapped for another, which could pay a bounty again.
-  claim every pub method {
-    if old @game is some(before) { @game is some(after) and follows(before, after) }
-  }
-
-  // Once a turn has ended, play goes on by itself only for computer players and those who are gone.
-  claim every pub method {
-    every turn in old @turns_played() + 1..@turns_played() { @is_unattended_on(turn) }
-  }
-
-  // There's no other way to take a turn.
+  // Only these methods take a turn, give up on a player, or count or forgive a missed turn.
   claim every pub method except [start, play, leave, end_turn_if_overdue] { @game == old @game }
-
-  // Nor is there another way for a player to be given up on.
-  claim every pub method except [leave, end_turn_if_overdue] {
-    if old @game is not none {
-      every seat, was in old @crew.players {
-        @crew.players[seat].presence is not :gone or was.presence is :gone
-      }
-    }
-  }
-
-  // Only the clock counts a turn as missed, or decides how long a seat's moves are too late.
-  claim if @game is none {
-    every player in @crew.players { not player.has_missed_turn and player.late_until is none }
-  }
-  claim every pub method except [end_turn_if_overdue] {
-    if old @game is not none {
-      every seat, was in old @crew.players {
-        @crew.players[seat].late_until == was.late_until
-          and (was.has_missed_turn or not @crew.players[seat].has_missed_turn)
-      }
-    }
-  }
-
-  // Only a move or a rejoin makes up for a missed turn.
-  claim every pub method except [play, rejoin] {
-    if old @game is not none {
-      every seat, was in old @crew.players {
-        @crew.players[seat].has_missed_turn or not was.has_missed_turn
-      }
-    }
-  }
-
-// A game in progress has a deadline. It isn't waiting for a computer player, or one who is gone.
-spec fn Site.is_on_the_clock(self) -> Bool {
-  if @game is some(game) and game.has_turns_left() {
-    @deadline is not none and every seat, player in @crew.players {
-      if game.is_turn_of(seat) { player.presence is :here(_) | :away(_) }
-    }
-  }
-}
-
-spec fn follows(before: Game, after: Game) -> Bool {
-  after.hill.terrain == before.hill.terrain
-    and after.holes == before.holes
-    and honors(before.bank.bounties, after.bank.bounties)
-}
-
-spec fn Site.is_unattended_on(self, turn: Int) -> Bool {
-  @game is some(game)
-    and @crew.players.get(turn % game.holes.size)?.presence is some(:gone | :computer(_))
-}
+  claim every pub method except [leave, end_turn_if_overdue] { gives_up_on_nobody(old self, self) }
+  claim every pub method except [end_turn_if_overdue] { counts_no_missed_turn(old self, self) }
+  claim every pub method except [play, rejoin] { forgives_no_missed_turn(old self, self) }
 
 pub fn Site.new(name: Name, settings: Settings, now: MonotonicTime) -> Site {
   claim result.is_on_the_clock()

@@ -116,3 +116,29 @@ pub fn Site.leave(edit self, edit mail: Mail, client: ClientId) {
 fn Site.rejoin_line(self, seat: Seat) -> Text {
   "rejoin {@name} {@crew.players[seat].key else panic("every person has a key")}"
 }
+
+// ## What the site's methods keep true of the seats
+
+// Once there's a game, nobody can take over a computer player's seat, or hand theirs to one.
+pub spec fn keeps_seats(before: Site, after: Site) -> Bool {
+  if before.game is not none {
+    is_same_size(before, after) and every seat, was in before.crew.players {
+      player = after.crew.players[seat]
+      player.name == was.name
+        and player.key == was.key
+        and (was.key is not none or player.presence == was.presence)
+    }
+  }
+}
+
+pub spec fn gives_up_on_nobody(before: Site, after: Site) -> Bool {
+  if before.game is not none {
+    is_same_size(before, after) and every seat, was in before.crew.players {
+      after.crew.players[seat].presence is not :gone or was.presence is :gone
+    }
+  }
+}
+
+spec fn is_same_size(before: Site, after: Site) -> Bool {
+  after.crew.players.size == before.crew.players.size
+}

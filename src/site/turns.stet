@@ -81,7 +81,7 @@ fn Site.move_unattended(edit self, edit mail: Mail) {
   claim Site.make_move never failed
   claim never panics
   claim @turns_played() == old @turns_played() + 1 and @crew.players == old @crew.players
-  claim if old @game is some(before) { @game is some(after) and follows(before, after) }
+  claim keeps_to_one_game(old self, self)
 
   // A computer player takes only its own turn, with its own view, and the foreman never takes it.
   claim before Site.make_move(_, _, mover, played) {
@@ -117,11 +117,11 @@ fn Site.begin_turn(edit self, edit mail: Mail) {
   claim @turns_played() >= old @turns_played()
   claim @is_on_the_clock() or not @crew.has_a_person()
   claim @crew.players == old @crew.players and @settings == old @settings
-  claim if old @game is some(before) { @game is some(after) and follows(before, after) }
+  claim keeps_to_one_game(old self, self)
   claim every turn in old @turns_played()..@turns_played() { @is_unattended_on(turn) }
 
   while not @is_finished() and not @crew.players[@started_game().to_move()].is_waited_for() {
-    invariant if old @game is some(before) { @game is some(after) and follows(before, after) }
+    invariant keeps_to_one_game(old self, self)
     invariant every turn in old @turns_played()..@turns_played() { @is_unattended_on(turn) }
 
     @move_unattended(edit mail)
@@ -136,4 +136,30 @@ fn Site.begin_turn(edit self, edit mail: Mail) {
 
   // allow(slow-guard): a site has at most four players
   for client in @clients() { @show_board(edit mail, game, client, now) }
+}
+
+// ## What the site's methods keep true of the turns
+
+pub spec fn keeps_turns(before: Site, after: Site) -> Bool {
+  keeps_to_one_game(before, after) and skips_nobody(before, after)
+}
+
+// The game isn't swapped for another, which could pay a bounty again.
+spec fn keeps_to_one_game(before: Site, after: Site) -> Bool {
+  if before.game is some(earlier) {
+    after.game is some(later)
+      and later.hill.terrain == earlier.hill.terrain
+      and later.holes == earlier.holes
+      and honors(earlier.bank.bounties, later.bank.bounties)
+  }
+}
+
+// Once a turn has ended, play goes on by itself only for computer players and those who are gone.
+spec fn skips_nobody(before: Site, after: Site) -> Bool {
+  every turn in before.turns_played() + 1..after.turns_played() { after.is_unattended_on(turn) }
+}
+
+spec fn Site.is_unattended_on(self, turn: Int) -> Bool {
+  @game is some(game)
+    and @crew.players.get(turn % game.holes.size)?.presence is some(:gone | :computer(_))
 }
