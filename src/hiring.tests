@@ -1,17 +1,8 @@
 // Plays with computer players against the whole server.
 import tasks
 import server/scenarios { close, wait }
-import ./main { field, gather, receive, send, with_settings }
-
-fn with_server(scenario: fn()) { with_settings(["--seed", "7"], scenario) }
-
-// Seats the people and then rex, a rookie, and starts. Returns what the first of them was sent.
-fn begin_with_rex(names: [Str]) -> Text {
-  gather(names)
-  _ = send(names[0], "hire rex rookie")
-  opening = send(names[0], "start")
-  for name in names[1..] { _ = receive(name) }
-  opening
+import ./scenes/helpers {
+  begin, begin_with_keys, begin_with_screens, field, gather, receive, send, with_server,
 }
 
 // ## Hiring
@@ -97,8 +88,8 @@ test "of the hires and joins that arrive at once, just enough get seats" with sc
 
 test "a rookie answers at once, and there's one board for both moves" with scenarios {
   with_server(() => {
-    expect begin_with_rex(["ann"])
-      .starts_with("* The shift begins. The order is ann, rex (rookie).\n")
+    opening = begin_with_screens(["ann"], rookie: "rex")[0]
+    expect opening.starts_with("* The shift begins. The order is ann, rex (rookie).\n")
     reply = send("ann", "dig e7")
     expect reply.starts_with("* ann digs e7 (soil -1).\n* rex digs c7 (soil -1).\n\nTurn 3 of 36, ")
     expect reply.count("Turn ") == 1 and field(reply, "Cash: ") == "ann 19, rex 19"
@@ -107,7 +98,7 @@ test "a rookie answers at once, and there's one board for both moves" with scena
 
 test "a rookie collects a bounty that's worth its while" with scenarios {
   with_server(() => {
-    _ = begin_with_rex(["ann"])
+    begin(["ann"], rookie: "rex")
     reply = send("ann", "offer 4 h8 h7")
     expect field(reply, "* rex digs ") == "h8 (soil -1) and h7 (soil -1)."
     expect field(reply, "* rex collects ") == "ann's bounty of 4 on h8 h7."
@@ -117,7 +108,7 @@ test "a rookie collects a bounty that's worth its while" with scenarios {
 
 test "a rookie leaves a bounty that only ties with a single block" with scenarios {
   with_server(() => {
-    _ = begin_with_rex(["ann"])
+    begin(["ann"], rookie: "rex")
     reply = send("ann", "offer 1 h8 h7")
     expect field(reply, "* rex digs ") == "e7 (soil -1)."
     expect field(reply, "Cash: ") == "ann 19, rex 19"
@@ -127,7 +118,8 @@ test "a rookie leaves a bounty that only ties with a single block" with scenario
 
 test "a rookie misses ore that only another player has drilled" with scenarios {
   with_server(() => {
-    expect field(begin_with_rex(["ann", "bob"]), "(Your samples): ").contains("i")
+    opening = begin_with_screens(["ann", "bob"], rookie: "rex")[0]
+    expect field(opening, "(Your samples): ").contains("i")
     _ = send("ann", "dig e7")
     expect field(send("bob", "dig h8 h7"), "* rex digs ") == "f7 (soil -1)."
   })
@@ -135,7 +127,7 @@ test "a rookie misses ore that only another player has drilled" with scenarios {
 
 test "a rookie digs for ore in its own sample" with scenarios {
   with_server(() => {
-    _ = begin_with_rex(["ann", "bob", "cy"])
+    begin(["ann", "bob", "cy"], rookie: "rex")
     _ = send("ann", "dig e7")
     _ = send("bob", "dig f7")
     for news in [send("cy", "dig h8 h7"), receive("ann"), receive("bob")] {
@@ -160,7 +152,7 @@ test "a computer player in the first seat opens at once, and costs nobody time" 
 
 test "a rookie beats a player who leaves every turn to the foreman" with scenarios {
   with_server(() => {
-    _ = begin_with_rex(["ann"])
+    begin(["ann"], rookie: "rex")
     for _ in 0..18 { wait(121s) }  // One long wait would move the clock in jumps.
     news = receive("ann")
     expect news.count("* The foreman takes ") == 18 and news.count("takes ann's turn") == 18
@@ -183,7 +175,7 @@ test "computer players don't keep a site open before the start" with scenarios {
 
 test "computer players don't keep a game going once its last person leaves" with scenarios {
   with_server(() => {
-    rejoin = field(begin_with_rex(["ann"]), "come back with: ")
+    rejoin = begin_with_keys(["ann"], rookie: "rex")[0]
     expect send("ann", "leave") == "* ann leaves.\n"
     expect send("ann", rejoin) == "Goodbye: no game in progress has that site and key.\n"
     expect field(send("bob", "join quarry bob"), "The crew is ") == "bob."
@@ -192,7 +184,7 @@ test "computer players don't keep a game going once its last person leaves" with
 
 test "a lone person who is cut off is waited for, but only for a turn" with scenarios {
   with_server(() => {
-    rejoin = field(begin_with_rex(["ann"]), "come back with: ")
+    rejoin = begin_with_keys(["ann"], rookie: "rex")[0]
     close("ann")
     wait(100s)
     expect field(send("phone", rejoin), "Turn ").starts_with("1 of")

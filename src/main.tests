@@ -2,24 +2,9 @@
 // race can be repeated.
 import tasks
 import server/scenarios { checkpoint, close, send_sigterm, wait, write_bytes }
-
-pub fn with_settings(settings: List<Text>, scenario: fn()) {
-  scenarios.run(main, settings: settings + ["--listen", "127.0.0.1:8090"], scenario)
-}
-
-fn with_server(scenario: fn()) { with_settings(["--seed", "1"], scenario) }
-
-// Sends a line on the named connection, which stays open, and returns all that it hasn't yet read.
-pub fn send(connection: Str, line: Str) -> Text {
-  write_bytes(connection, "{line}\n", 1s).bytes().utf8_lossy()
-}
-
-pub fn receive(connection: Str) -> Text { write_bytes(connection, "", 1s).bytes().utf8_lossy() }
-
-// Seats the players at "quarry", each on a connection of their own name, with nothing left to read.
-pub fn gather(names: [Str]) {
-  for name in names { _ = send(name, "join quarry {name}") }
-  for name in names { _ = receive(name) }
+import ./scenes/helpers {
+  begin, begin_with_keys, begin_with_screens, dig_left, dig_left_in_turn, field, first_in_reach,
+  gather, receive, send, with_server, with_settings,
 }
 
 // ## Starting the server
@@ -70,31 +55,8 @@ test "of six who join at once, four get seats" with scenarios {
 
 // ## Playing
 
-// Starts a game, with nothing left for anyone to read.
-pub fn begin(names: [Str]) {
-  gather(names)
-  _ = send(names[0], "start")
-  for name in names[1..] { _ = receive(name) }
-}
-
-// What follows `label` on the last line that has it.
-pub fn field(text: Str, label: Str) -> Text {
-  line = text.lines().last_where(line => line.contains(label)) else panic("no {label} in {text}")
-  line.cut_text(label).1 else panic("the line has the label")
-}
-
-fn first_in_reach(screen: Str) -> Text { field(screen, "[In reach]: ")[..2] }
-
-fn dig_anything(name: Str) -> Text { send(name, "dig {first_in_reach(send(name, "look"))}") }
-
-// Plays this many turns from the first, each with the leftmost block in reach and no other.
-pub fn dig_left(names: [Str], turns: Int) {
-  for turn in 0..turns { _ = dig_anything(names[turn % names.size]) }
-  for name in names { _ = receive(name) }
-}
-
 test "README.md's example runs as shown" with scenarios {
-  with_settings(["--seed", "7"], () => {
+  with_server(() => {
     begin(["ann", "bob", "cy"])
     expect send("ann", "offer 4 h8 h7") == """
       * ann offers 4 for clearing h8 h7.
@@ -129,7 +91,7 @@ test "README.md's example runs as shown" with scenarios {
 }
 
 test "a player in debt can dig, but can't offer" with scenarios {
-  with_settings(["--seed", "7"], () => {
+  with_server(() => {
     begin(["ann", "bob"])
     _ = send("ann", "offer 20 a1")
     _ = send("bob", "dig e7")
@@ -142,9 +104,9 @@ test "a player in debt can dig, but can't offer" with scenarios {
 }
 
 test "the last turn returns each open bounty, even one that it offers" with scenarios {
-  with_settings(["--seed", "7"], () => {
+  with_server(() => {
     begin(["ann", "bob"])
-    dig_left(["ann", "bob"], 34)
+    dig_left_in_turn(["ann", "bob"], 34)
     _ = send("ann", "offer 5 m1")
     _ = receive("bob")
     for news in [send("bob", "offer 3 m1"), receive("ann")] {
@@ -162,8 +124,8 @@ test "the last turn returns each open bounty, even one that it offers" with scen
 test "the best pit may have more blocks than any crew could dig" with scenarios {
   with_settings(["--seed", "81618"], () => {
     begin(["ann", "bob"])
-    dig_left(["ann", "bob"], 35)
-    results = dig_anything("bob")
+    dig_left_in_turn(["ann", "bob"], 35)
+    results = dig_left("bob")
     expect field(results, "The [pit] you dug: ") == "36 blocks, net +16"
     expect field(results, "you could have dug together: ") == "74 blocks, net +52"
     expect results.contains("  bob ends with 41 ") and results.contains("  ann ends with 15 ")
@@ -188,11 +150,9 @@ test "a game needs two players, and admits no more once it starts" with scenario
 test "each player is shown their own samples, and nobody else's" with scenarios {
   with_server(() => {
     names = ["ann", "bob", "cy", "di"]
-    gather(names)
-    first_screen = send("ann", "start")
+    screens = begin_with_screens(names)
     var all_holes = Set<Text>()
-    for name in names {
-      screen = if name == "ann" { first_screen } else { receive(name) }
+    for seat, screen in screens {
       var sampled = Set<Text>()
       for row in screen.lines().filter(line => line.get(0) is some('1'..='8')) {
         for at, byte in row.bytes {
@@ -201,7 +161,7 @@ test "each player is shown their own samples, and nobody else's" with scenarios 
       }
 
       expect sampled.keys().sorted().join(" ") == field(screen, "(Your samples): ")
-      expect screen.ends_with(send(name, "look"))
+      expect screen.ends_with(send(names[seat], "look"))
       all_holes.add_all(sampled)
     }
 
@@ -227,13 +187,13 @@ test "a player who offered last turn is asked only to dig" with scenarios {
     begin(["ann", "bob"])
     _ = send("ann", "offer 1 a1")
     expect field(receive("bob"), "Your move: ") == "dig BLOCK [BLOCK], or offer COINS BLOCK..."
-    _ = dig_anything("bob")
+    _ = dig_left("bob")
     expect field(receive("ann"), "Your move: ") == "dig BLOCK [BLOCK]"
   })
 }
 
 test "a huge offer is refused like any other that the player can't afford" with scenarios {
-  with_settings(["--seed", "7"], () => {
+  with_server(() => {
     begin(["ann", "bob"])
     for coins in ["9223372036854775808", "9".repeat(500), "+99999999999999999999"] {
       expect send("ann", "offer {coins} h8") == "No: you don't have that much to set aside.\n"
@@ -251,8 +211,8 @@ test "a whole game ends with the best pit, and frees the site for another" with 
   with_server(() => {
     names = ["ann", "bob", "cy"]
     begin(names)
-    for turn in 0..35 { expect not dig_anything(names[turn % 3]).contains("[pit]") }
-    results = dig_anything("cy").cut_text("The shift is over.").1 else panic("no results")
+    for turn in 0..35 { expect not dig_left(names[turn % 3]).contains("[pit]") }
+    results = dig_left("cy").cut_text("The shift is over.").1 else panic("no results")
     expect results.contains("The best [pit] you could have dug together")
     expect receive("ann").ends_with(results) and receive("bob").ends_with(results)
     expect send("bob", "join quarry bob").contains("The crew is bob.")
@@ -282,7 +242,7 @@ test "the foreman digs for a player who runs out of time, whatever they type" wi
     news = receive("bob")
     expect news.starts_with("* The foreman takes ann's turn.\n* ann digs ")
     expect field(news, "Turn ") == "2 of 36, 120s left"
-    expect dig_anything("bob").ends_with("Waiting for ann.\n")
+    expect dig_left("bob").ends_with("Waiting for ann.\n")
   })
 }
 
@@ -291,7 +251,7 @@ test "nobody waits for a player who has left" with scenarios {
     begin(["ann", "bob"])
     expect send("ann", "leave") == "* ann leaves.\n"
     expect field(receive("bob"), "Turn ").starts_with("2 of")
-    expect field(dig_anything("bob"), "Turn ").starts_with("4 of")
+    expect field(dig_left("bob"), "Turn ").starts_with("4 of")
     expect send("ann", "look") == "No: join a site first.\n"
   })
 }
@@ -334,39 +294,31 @@ test "a player who hangs up is waited for only once" with scenarios {
     expect receive("bob") == "* ann has lost the connection.\n"
     wait(120s)
     expect field(receive("bob"), "Turn ").starts_with("2 of")
-    expect field(dig_anything("bob"), "Turn ").starts_with("4 of")
+    expect field(dig_left("bob"), "Turn ").starts_with("4 of")
   })
 }
 
 // ## Coming back
 
-// Starts a game for ann and bob, and returns the line that brings ann back.
-fn begin_with_key() -> Text {
-  gather(["ann", "bob"])
-  rejoin = field(send("ann", "start"), "come back with: ")
-  expect not receive("bob").contains(rejoin)
-  rejoin
-}
-
 test "a key brings back a player's seat and samples, even if everyone was cut off" with scenarios {
   with_server(() => {
-    rejoin = begin_with_key()
+    rejoin = begin_with_keys(["ann", "bob"])[0]
     samples = field(send("ann", "look"), "(Your samples): ")
     close("ann")
     close("bob")
     wait(30s)
     expect field(send("phone", rejoin), "(Your samples): ") == samples
-    expect dig_anything("phone").starts_with("* ann digs ")
+    expect dig_left("phone").starts_with("* ann digs ")
   })
 }
 
 test "a player who is cut off just before their deadline has time to come back" with scenarios {
   with_server(() => {
-    rejoin = begin_with_key()
+    rejoin = begin_with_keys(["ann", "bob"])[0]
     wait(118s)
     close("ann")
     wait(4s)
-    expect field(dig_anything("bob"), "Turn ").starts_with("3 of")
+    expect field(dig_left("bob"), "Turn ").starts_with("3 of")
     expect send("phone", rejoin).contains("Your move")
   })
 }
@@ -374,7 +326,7 @@ test "a player who is cut off just before their deadline has time to come back" 
 test "rejoining doesn't buy more time" with scenarios {
   hangs_up_first = each(false, true)
   with_server(() => {
-    rejoin = begin_with_key()
+    rejoin = begin_with_keys(["ann", "bob"])[0]
     wait(110s)
     if hangs_up_first { close("ann") }
     expect field(send("phone", rejoin), "Turn ") == "1 of 36, 10s left"
@@ -385,7 +337,7 @@ test "rejoining doesn't buy more time" with scenarios {
 
 test "a seat has one connection, however many use its key at once" with scenarios {
   with_server(() => {
-    rejoin = begin_with_key()
+    rejoin = begin_with_keys(["ann", "bob"])[0]
     _ = simulate(only: [], () => tasks.map(["phone", "laptop"], name => send(name, rejoin)))
     expect receive("ann") == "Your seat has moved to another connection.\n"
     screens = ["ann", "phone", "laptop"].map(name => send(name, "look"))
@@ -396,9 +348,7 @@ test "a seat has one connection, however many use its key at once" with scenario
 test "each key opens its owner's seat, with their samples" with scenarios {
   with_server(() => {
     names = ["ann", "bob", "cy", "di"]
-    gather(names)
-    screens = [send("ann", "start"), receive("bob"), receive("cy"), receive("di")]
-    for seat, screen in screens {
+    for seat, screen in begin_with_screens(names) {
       reply = send("phone{seat}", field(screen, "come back with: "))
       expect reply.contains("* {names[seat]} is back.")
       expect field(reply, "(Your samples): ") == field(screen, "(Your samples): ")
@@ -408,9 +358,7 @@ test "each key opens its owner's seat, with their samples" with scenarios {
 
 test "an incomplete rejoin is shown its form, and can be tried again" with scenarios {
   with_server(() => {
-    gather(["ann", "bob"])
-    _ = send("ann", "start")
-    key = field(receive("bob"), "come back with: rejoin quarry ")
+    key = field(begin_with_keys(["ann", "bob"])[1], "rejoin quarry ")
     _ = receive("phone")
     for line in ["rejoin", "rejoin quarry", "rejoin {key}", "rejoin quarry a b"] {
       expect send("phone", line) == "No: give the site and your key, as in: rejoin quarry KEY.\n"
@@ -421,10 +369,9 @@ test "an incomplete rejoin is shown its form, and can be tried again" with scena
 }
 
 test "a player who has a seat can't rejoin, with a wrong key or with another's" with scenarios {
-  with_settings(["--seed", "7"], () => {
-    gather(["ann", "bob"])
-    _ = send("ann", "start")
-    for line in ["rejoin quarry guess", field(receive("bob"), "come back with: ")] {
+  with_server(() => {
+    bobs_line = begin_with_keys(["ann", "bob"])[1]
+    for line in ["rejoin quarry guess", bobs_line[..]] {
       expect send("ann", line) == "No: you're already at a site.\n"
     }
 
@@ -437,7 +384,7 @@ const wrong_key = "Goodbye: no game in progress has that site and key.\n"
 
 test "a key has to be exact" with scenarios {
   with_server(() => {
-    rejoin = begin_with_key()
+    rejoin = begin_with_keys(["ann", "bob"])[0]
     shortened = rejoin[..rejoin.size - 1]
     for number, guess in [shortened, "{shortened}x", "{rejoin}0"] {
       expect send("eve{number}", guess).ends_with(wrong_key)
@@ -447,7 +394,7 @@ test "a key has to be exact" with scenarios {
 
 test "a key stops working when its game ends, even if the same game is dealt again" with scenarios {
   with_server(() => {
-    rejoin = begin_with_key()
+    rejoin = begin_with_keys(["ann", "bob"])[0]
     for name in ["ann", "bob"] { _ = send(name, "leave") }
     expect send("phone", rejoin).ends_with(wrong_key)
     begin(["ann", "bob"])
@@ -457,7 +404,7 @@ test "a key stops working when its game ends, even if the same game is dealt aga
 
 test "a wrong key gets no seat and no second try" with scenarios {
   with_server(() => {
-    rejoin = begin_with_key()
+    rejoin = begin_with_keys(["ann", "bob"])[0]
     reply = write_bytes("eve", "rejoin quarry {"0".repeat(32)}\n{rejoin}\n", 1s)
     expect reply.bytes().ends_with(wrong_key)
     expect reply.is_closed()
@@ -492,7 +439,7 @@ test "a typo keeps the connection, and an endless line ends it" with scenarios {
 }
 
 test "a command that takes no arguments isn't one with more words after it" with scenarios {
-  with_settings(["--seed", "7"], () => {
+  with_server(() => {
     begin(["ann", "bob"])
     for line in ["start now", "look here", "help dig", "leave now", "quit now"] {
       expect send("ann", line) == "No: that isn't a command. Type help for a list.\n"
@@ -528,7 +475,7 @@ test "a full server turns a newcomer away, and keeps its players" with scenarios
     begin(["ann", "bob"])
     _ = tasks.map_index(1998, max_tasks: 50, number => send("guest{number}", "look"))
     expect send("late", "look") == "Goodbye: the server is full.\n"
-    expect dig_anything("ann").starts_with("* ann digs ")
+    expect dig_left("ann").starts_with("* ann digs ")
   })
 }
 
@@ -558,8 +505,7 @@ test "a flood of blank lines is slowed too" with scenarios {
 test "a player can't cut off a slow rival by rejoining from many connections" with scenarios {
   with_server(() => {
     name = "e".repeat(16)
-    gather([name, "bob"])
-    rejoin = field(send(name, "start"), "come back with: ")
+    rejoin = begin_with_keys([name, "bob"])[0]
     _ = tasks.map_index(110, number => send("eve{number}", "{rejoin}\n".repeat(45)))
     expect not receive("bob").contains("Goodbye")
     expect send("bob", "look").ends_with("Waiting for {name}.\n")

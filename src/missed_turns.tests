@@ -1,9 +1,10 @@
 // Lets turns run out against the whole server.
 import tasks
 import server/scenarios { close, wait, write_bytes }
-import ./main { begin, dig_left, field, gather, receive, send, with_settings }
-
-fn with_server(scenario: fn()) { with_settings(["--seed", "7"], scenario) }
+import ./scenes/helpers {
+  begin, begin_with_keys, dig_left, dig_left_in_turn, field, receive, send, with_server,
+  with_settings,
+}
 
 // Waits for the current turn to run out, and returns what this player then hears.
 fn time_out(listener: Str) -> Text { write_bytes(listener, "", 122s).bytes().utf8_lossy() }
@@ -12,9 +13,7 @@ fn time_out(listener: Str) -> Text { write_bytes(listener, "", 122s).bytes().utf
 
 test "a player who misses two turns in a row leaves, and can come back" with scenarios {
   with_server(() => {
-    gather(["ann", "bob"])
-    _ = send("ann", "start")
-    rejoin = field(receive("bob"), "come back with: ")
+    rejoin = begin_with_keys(["ann", "bob"])[1]
     _ = send("ann", "dig e7")
     expect time_out("ann").starts_with("* The foreman takes bob's turn.\n* bob digs c7 ")
     _ = send("ann", "dig b6")
@@ -40,12 +39,10 @@ test "a player who misses two turns in a row leaves, and can come back" with sce
 
 test "a second missed turn costs the seat and the results, if it's the game's last" with scenarios {
   with_server(() => {
-    gather(["ann", "bob"])
-    _ = send("ann", "start")
-    rejoin = field(receive("bob"), "come back with: ")
-    dig_left(["ann", "bob"], 33)
+    rejoin = begin_with_keys(["ann", "bob"])[1]
+    dig_left_in_turn(["ann", "bob"], 33)
     expect field(time_out("ann"), "Turn ").starts_with("35 of")
-    dig_left(["ann"], 1)
+    _ = dig_left("ann")
     _ = receive("bob")
 
     notice = "* bob has missed too many turns, and leaves.\n"
@@ -87,8 +84,7 @@ test "when nobody moves, the last person connected is waited for to the end" wit
 
 test "a computer player isn't another person, so a lone player keeps her seat" with scenarios {
   with_server(() => {
-    gather(["ann"])
-    _ = send("ann", "hire rex rookie\nstart")
+    begin(["ann"], rookie: "rex")
     for turn in 3..=35 by 2 {
       expect field(time_out("ann"), "Turn ") == "{turn} of 36, 120s left"
     }
@@ -99,9 +95,7 @@ test "a computer player isn't another person, so a lone player keeps her seat" w
 
 test "turns that were missed with nobody else connected count once someone is" with scenarios {
   with_server(() => {
-    gather(["ann", "bob"])
-    _ = send("ann", "start")
-    rejoin = field(receive("bob"), "come back with: ")
+    rejoin = begin_with_keys(["ann", "bob"])[1]
     close("bob")
     _ = receive("ann")
     for _ in 0..4 { expect time_out("ann").starts_with("* The foreman takes ") }
@@ -116,8 +110,7 @@ const too_late = "No: too late, the foreman took that turn. Check the board and 
 
 // Lets ann's first turn against a rookie run out, and returns the line that brings her back.
 fn miss_a_turn_against_rex() -> Text {
-  gather(["ann"])
-  rejoin = field(send("ann", "hire rex rookie\nstart"), "come back with: ")
+  rejoin = begin_with_keys(["ann"], rookie: "rex")[0]
   expect time_out("ann").contains("* ann digs e7 (soil -1).\n* rex digs c7 ")
   rejoin
 }
@@ -181,8 +174,7 @@ test "only a well-formed move is too late, and rejoining doesn't let it through"
 
 test "a turn that the foreman takes for a player who left makes no move late" with scenarios {
   with_server(() => {
-    gather(["ann", "bob"])
-    rejoin = field(send("ann", "start"), "come back with: ")
+    rejoin = begin_with_keys(["ann", "bob"])[0]
     _ = send("ann", "leave\n{rejoin}")
     _ = send("bob", "dig c7")
     expect send("ann", "dig f7").contains("* ann digs f7 ")

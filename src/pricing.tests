@@ -1,9 +1,7 @@
 // Asks the whole server for prices.
 import tasks
 import server/scenarios { wait }
-import ./main { begin, field, gather, receive, send, with_settings }
-
-fn with_server(scenario: fn()) { with_settings(["--seed", "7"], scenario) }
+import ./scenes/helpers { begin, field, gather, receive, send, with_server }
 
 // ann has drilled columns c, g and k, and bob a, d and m. There's silver at c5, d5 and m1.
 fn with_game(scenario: fn()) {
@@ -76,8 +74,7 @@ test "a bounty plays no part in a price, and stays open" with scenarios {
 
 test "a price follows a computer player's move, and doesn't set off another" with scenarios {
   with_server(() => {
-    gather(["ann"])
-    _ = send("ann", "hire rex rookie\nstart")
+    begin(["ann"], rookie: "rex")
     expect field(send("ann", "dig e7"), "* rex digs ") == "c7 (soil -1)."
     expect send("ann", "price c5")
       == "Price: 5 blocks (1 unseen), net +10 or more: d7 b6 c6 d6 c5\n"

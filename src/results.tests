@@ -4,7 +4,7 @@ import random { Rng }
 import server/scenarios
 import ./best_pit { best_value_by_flow }
 import ./block { Block }
-import ./main { field, gather, receive, send, with_settings }
+import ./scenes/helpers { field, gather, receive, send, with_settings }
 import ./sketch { at, sketch }
 
 // How a block is drawn when it's left and when it's taken, and its symbol in a sketch.
