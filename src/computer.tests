@@ -1,22 +1,10 @@
 import random { Rng }
 import ./block { Block, width }
 import ./game { Game }
-import ./geology
-import ./sketch { at, sketch }
+import ./sketch { at, deal, dig, sketch }
 import ./wheel { Bite, ledges_in_reach }
 
-pub fn dig(first: Str, second: Str? = none) -> Move {
-  :dig(Bite { first: at(first), second: second.map(name => at(name)) })
-}
-
 fn next_move(grade: Grade, game: Game) -> Move { choose(grade, View(game, game.to_move())) }
-
-// The game that a site deals with this --seed.
-pub fn deal(seed: Int, players: Size) -> Game {
-  var rng = random.new(seed)
-  terrain = geology.new_terrain(edit rng)
-  Game(terrain, geology.drill(edit rng, terrain, players))
-}
 
 // ## The rookie
 

@@ -1,7 +1,6 @@
 import random
 import ./best_pit
-import ./geology
-import ./sketch { at, sketch }
+import ./sketch { at, deal, dig, sketch }
 
 const plain = [
   ".............",
@@ -9,10 +8,6 @@ const plain = [
 ]
 
 fn game_on(rows: [Str]) -> Game { Game(sketch(rows), [[0], [6], [12]]) }
-
-fn dig(first: Str, second: Str? = none) -> Move {
-  :dig(Bite { first: at(first), second: second.map(name => at(name)) })
-}
 
 fn Game.play_in_turn(edit self, moves: [Move]) {
   for move in moves { @play(@to_move(), move) }
@@ -103,8 +98,8 @@ test "the last turn can still earn a bounty" {
 test "any game runs its full shift, and ends with the cash that was dug" (seed: Int) {
   var rng = random.new(seed)
   players = rng.between(2, 4)
-  terrain = geology.new_terrain(edit rng)
-  var game = Game(terrain, geology.drill(edit rng, terrain, players))
+  var game = deal(seed, players)
+  terrain = game.hill.terrain
   while not game.is_over() {
     seat = game.to_move()
     ledges = rng.sample(ledges_in_reach(game.hill.floor, game.wheel), 2)

@@ -5,23 +5,17 @@ import ./sketch { at }
 
 with Shared = new(Settings { seed: 1, turn_time: 2m })
 
+// ## Driving a hall
+
+// Other files' tests use these too. They're here because only this file can see inside a hall.
+
 pub fn run(client: ClientId, command: Command) {
   change((hall, mail) => hall.run(edit mail, client, command))
-}
-
-fn start_game(site: Name) -> List<ClientId> {
-  (ann, bob) = (connect(), connect())
-  run(ann, :join(site, "ann"))
-  run(bob, :join(site, "bob"))
-  run(ann, :start)
-  [ann, bob]
 }
 
 pub fn hang_up(clients: [ClientId]) {
   for client in clients { change((hall, mail) => hall.disconnect(edit mail, client)) }
 }
-
-fn open_sites() -> List<Name> { shared_state.read(Shared, hall => hall.sites.keys()) }
 
 pub fn find_site(name: Name) -> Site? {
   shared_state.read(Shared, hall => copy hall.sites.get(name))
@@ -32,6 +26,18 @@ pub fn change_site(name: Name, update: fn(edit Site, edit Mail)) {
 }
 
 pub fn check_clock(name: Name) { end_overdue_turn(name) }
+
+// ## The hall's own tests
+
+fn start_game(site: Name) -> List<ClientId> {
+  (ann, bob) = (connect(), connect())
+  run(ann, :join(site, "ann"))
+  run(bob, :join(site, "bob"))
+  run(ann, :start)
+  [ann, bob]
+}
+
+fn open_sites() -> List<Name> { shared_state.read(Shared, hall => hall.sites.keys()) }
 
 test "a deserted game is cleared away once each player has missed a turn" {
   hang_up(start_game("quarry"))

@@ -2,8 +2,7 @@ import random { Rng }
 import ./computer
 import ./game { Game }
 import ./hill { Hill, pit_value }
-import ./sketch { at, sketch }
-import ./wheel { Bite }
+import ./sketch { at, deal, dig, sketch }
 
 fn ask(game: Game, seat: Size, names: Str) -> Text {
   Price(View(game, seat), names.words().map(at)).line()
@@ -13,7 +12,7 @@ test "buried ore counts for whoever drilled it, and for everyone once it's bare"
   var game = Game(sketch([" ... ", "..g.."]), [[2], [3]])
   expect ask(game, 0, "c1") == "Price: 4 blocks, net +21: b2 c2 d2 c1"
   expect ask(game, 1, "c1") == "Price: 4 blocks (1 unseen), net -4 or more: b2 c2 d2 c1"
-  game.play(0, :dig(Bite { first: at("c2") }))
+  game.play(0, dig("c2"))
   expect ask(game, 1, "c1") == "Price: 3 blocks, net +22: b2 d2 c1"
 }
 
@@ -44,7 +43,7 @@ fn standing_blocks(hill: Hill) -> List<Block> {
 
 // A game after some turns, and one or more of its blocks, in any order and perhaps repeated.
 fn random_question(edit rng: Rng) -> (Game, List<Block>) {
-  var game = computer.deal(rng.below(1_000_000), rng.between(2, 4))
+  var game = deal(rng.below(1_000_000), rng.between(2, 4))
   for _ in 0..rng.below(20) {
     game.play(game.to_move(), computer.choose(:rookie, View(game, game.to_move())))
   }

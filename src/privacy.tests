@@ -10,6 +10,7 @@ import ./hall { Shared }
 import ./hill { Terrain }
 import ./mail { ClientId }
 import ./site { Settings, Site, key_of, start_with, whole_game }
+import ./sketch { deal }
 import ./wheel { ledges_in_reach }
 
 type Action = types(Text) | rejoins | reconnects | waits(Duration)
@@ -207,7 +208,7 @@ test "nothing gives a computer player's samples away before one of its moves doe
   var rng = random.new(seed)
   crew =
     List.filled_by(rng.between(2, 4), seat => if seat > 0 { rng.choice(Grade.all) } else { none })
-  (seen, played) = watch(crew, computer.deal(seed, crew.size))
+  (seen, played) = watch(crew, deal(seed, crew.size))
   (seen_in_twin, _) = watch(crew, with_other_secrets(edit rng, played, [0]))
   for number, line in seen {
     if line == seen_in_twin[number] { continue }

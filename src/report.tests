@@ -1,5 +1,4 @@
-import ./sketch { at, sketch }
-import ./wheel { Bite }
+import ./sketch { at, dig, sketch }
 
 const crew: List<Text> = ["ann", "bob"]
 
@@ -12,8 +11,6 @@ fn Game.play_and_report(edit self, move: Move) -> Text {
 fn Game.results_if_over(self) -> Text {
   if @is_over() { results(self, crew) } else { "" }
 }
-
-fn dig(first: Str, second: Str) -> Move { :dig(Bite { first: at(first), second: at(second) }) }
 
 test "a short game is told move by move, and then compared with the best pit" {
   var game = Game(sketch([" .. ", "#g:#"]), [[1], [2]])

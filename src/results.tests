@@ -2,8 +2,8 @@
 // text alone, against the moves that were announced and a textbook solver.
 import random { Rng }
 import server/scenarios
-import ./best_pit { best_value_by_flow }
 import ./block { Block }
+import ./max_flow { best_value_by_flow }
 import ./scenes/helpers { field, gather, receive, send, with_settings }
 import ./sketch { at, sketch }
 

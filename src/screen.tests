@@ -1,6 +1,5 @@
 import ./game { Game }
-import ./sketch { at, sketch }
-import ./wheel { Bite }
+import ./sketch { at, dig, sketch }
 
 test "the board shows the wheel, its reach, a bounty and only the viewer's samples" {
   terrain = sketch([
@@ -10,7 +9,7 @@ test "the board shows the wheel, its reach, a bounty and only the viewer's sampl
   ])
   var game = Game(terrain, [[3], [5]])
   game.play(0, :offer(4, [at("d3"), at("c2")]))
-  game.play(1, :dig(Bite { first: at("e3") }))
+  game.play(1, dig("e3"))
   expect board(View(game, 0), ["ann", "bob"]) == """
                            <@@>
     3            [-1] [-1]*

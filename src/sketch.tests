@@ -1,6 +1,10 @@
-// Lets a test draw a hill, and name its blocks as a player would.
+// Lets a test draw a hill or deal a game, and name blocks and digs as a player would.
+import random
 import ./block { Block, Material, max_height, width }
+import ./game { Game, Move }
+import ./geology
 import ./hill { Ground, Profile, Terrain }
+import ./wheel { Bite }
 
 // The rows go from the top down, with `.`, `:` and `#` for soil, clay and rock, and an ore's
 // initial.
@@ -18,4 +22,15 @@ pub fn sketch(rows: [Str]) -> Terrain {
   Terrain { surface, ground }
 }
 
+// The game that a site deals with this --seed.
+pub fn deal(seed: Int, players: Size) -> Game {
+  var rng = random.new(seed)
+  terrain = geology.new_terrain(edit rng)
+  Game(terrain, geology.drill(edit rng, terrain, players))
+}
+
 pub fn at(name: Str) -> Block { Block.from_name(name) else panic("no such block") }
+
+pub fn dig(first: Str, second: Str? = none) -> Move {
+  :dig(Bite { first: at(first), second: second.map(name => at(name)) })
+}

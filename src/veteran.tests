@@ -1,6 +1,6 @@
-import ./computer { Grade, deal, dig }
+import ./computer { Grade }
 import ./game { Game }
-import ./sketch { at, sketch }
+import ./sketch { at, deal, dig, sketch }
 
 fn next_move(game: Game) -> Move { choose(View(game, game.to_move())) }
 

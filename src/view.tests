@@ -1,11 +1,10 @@
-import ./sketch { at, sketch }
-import ./wheel { Bite }
+import ./sketch { at, dig, sketch }
 
 test "buried ore is seen by whoever drilled it, and by everyone once it's bare" {
   var game = Game(sketch([" ... ", "..g.."]), [[2], [3]])
   expect View(game, 0).material(at("c1")) == :gold
   expect View(game, 1).material(at("c1")) is none
-  game.play(0, :dig(Bite { first: at("c2") }))
+  game.play(0, dig("c2"))
   expect View(game, 1).material(at("c1")) == :gold
 }
 
