@@ -1,27 +1,14 @@
 // Plays many four-player games at once against the built server, over real sockets. Every player
 // offers a bounty on a line of the greatest length whenever they may, and asks the price of the
 // whole hill on another.
-//
-// It runs with the program's path in PROGRAM and a free port in PORT.
-import exec
 import net
-import settings
 import tasks
-import unix
 import server/listener
+import ./harness { read_field, with_built_server }
 
 const games = 100
 const players = 4
 const turns = 36
-
-// Reads up to the next line that begins with `label`, and returns the rest of that line.
-fn read_field(edit player: listener.Connection, label: Str) -> Text {
-  loop {
-    line = player.read_line(4096).utf8_lossy()
-    if line.starts_with("No:") { panic("a fair command was refused") }
-    if line.strip_prefix(label) is some(rest) { return rest }
-  }
-}
 
 fn number_at(text: Str, index: Int) -> Int {
   text.words().get(index)?.to_int() else panic("a number is missing")
@@ -72,18 +59,7 @@ fn check_results(edit player: listener.Connection) {
 }
 
 fn main() {
-  program = Env.get("PROGRAM") else panic("PROGRAM isn't set")
-  port = settings.port("PORT") else panic("PORT isn't set")
-  command = exec.any_program(program, ["--listen", "127.0.0.1:{port}"])
-  :started(server) = exec.start(command, exec.Start { output: :pipe, error: :inherit })
-    else panic("the server didn't start")
-  if Exec.stream(server, :output)?.next() is none { panic("the server didn't start") }
-
-  _ = tasks.map_index(games, number => play_game(port, number))
-
-  // On Windows, :term is a kill.
-  stopped = exec.stop(server, :term, 10s)
-  if stopped is not :exited(0) and Process.system() is not :windows {
-    panic("the server didn't stop cleanly")
-  }
+  with_built_server([], port => {
+    _ = tasks.map_index(games, number => play_game(port, number))
+  })
 }

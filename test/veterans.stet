@@ -1,25 +1,13 @@
 // Times the built server's answers to a person who is followed by three veterans. Every other move
 // is a bounty on the whole foot of the hill, which the veterans then have to weigh.
-//
-// It runs with the program's path in PROGRAM and a free port in PORT.
-import exec
 import net
-import settings
 import server/listener
+import ./harness { read_field, with_built_server }
 
 const rounds = 9
 
 // The same game is played this often, so that a pause of the machine isn't blamed on the server.
 const attempts = 3
-
-// Reads up to the next line that begins with `label`, and returns the rest of that line.
-fn read_field(edit player: listener.Connection, label: Str) -> Text {
-  loop {
-    line = player.read_line(4096).utf8_lossy()
-    if line.starts_with("No:") { panic("a fair command was refused") }
-    if line.strip_prefix(label) is some(rest) { return rest }
-  }
-}
 
 // Returns how long each move took to be answered.
 fn play_game(port: net.Port) -> List<Duration> {
@@ -41,17 +29,10 @@ fn play_game(port: net.Port) -> List<Duration> {
 }
 
 fn main() {
-  program = Env.get("PROGRAM") else panic("PROGRAM isn't set")
-  port = settings.port("PORT") else panic("PORT isn't set")
-  command = exec.any_program(program, ["--listen", "127.0.0.1:{port}", "--seed", "7"])
-  :started(server) = exec.start(command, exec.Start { output: :pipe, error: :inherit })
-    else panic("the server didn't start")
-  if Exec.stream(server, :output)?.next() is none { panic("the server didn't start") }
-
-  games = List.filled_by(attempts, _ => play_game(port))
-  for round in 0..rounds {
-    if games.all(times => times[round] > 100ms) { panic("a move took over a tenth of a second") }
-  }
-
-  _ = exec.stop(server, :term, 10s)
+  with_built_server(["--seed", "7"], port => {
+    games = List.filled_by(attempts, _ => play_game(port))
+    for round in 0..rounds {
+      if games.all(times => times[round] > 100ms) { panic("a move took over a tenth of a second") }
+    }
+  })
 }
