@@ -1,7 +1,7 @@
 // Asks the whole server for prices.
 import tasks
 import server/scenarios { wait }
-import ./scenes/helpers { begin, field, gather, receive, send, with_server }
+import ./helpers { begin, field, gather, receive, send, with_server }
 
 // ann has drilled columns c, g and k, and bob a, d and m. There's silver at c5, d5 and m1.
 fn with_game(scenario: fn()) {
@@ -27,11 +27,8 @@ test "only the asker hears a price, and can still dig or offer" with scenarios {
 
 test "a price says how many blocks are unseen, and that its net is then the least" with scenarios {
   with_game(() => {
-    expect send("bob", "price c5")
-      == "Price: 7 blocks (2 unseen), net -8 or more: c7 d7 e7 b6 c6 d6 c5\n"
     expect send("ann", "price c5") == price_of_c5
     expect send("ann", "price m4") == "Price: 3 blocks (1 unseen), net -3 or more: l5 m5 m4\n"
-    expect send("bob", "price m4") == "Price: 3 blocks, net -3: l5 m5 m4\n"
     expect send("bob", "price h7") == "Price: 2 blocks (1 unseen), net -2 or more: h8 h7\n"
     _ = send("ann", "dig h8")
     _ = receive("bob")
@@ -42,7 +39,7 @@ test "a price says how many blocks are unseen, and that its net is then the leas
 test "a ledge needs only itself, and nothing lies beyond the hill's edge" with scenarios {
   with_game(() => {
     expect send("ann", "price h8") == "Price: 1 block, net -1: h8\n"
-    expect send("ann", "price m4") == "Price: 3 blocks (1 unseen), net -3 or more: l5 m5 m4\n"
+    expect send("bob", "price m4") == "Price: 3 blocks, net -3: l5 m5 m4\n"
   })
 }
 

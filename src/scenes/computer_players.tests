@@ -1,7 +1,7 @@
 // Plays with computer players against the whole server.
 import tasks
 import server/scenarios { close, wait }
-import ./scenes/helpers {
+import ./helpers {
   begin, begin_with_keys, begin_with_screens, field, gather, receive, send, with_server,
 }
 

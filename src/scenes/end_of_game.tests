@@ -2,10 +2,10 @@
 // text alone, against the moves that were announced and a textbook solver.
 import random { Rng }
 import server/scenarios
-import ./block { Block }
-import ./max_flow { best_value_by_flow }
-import ./scenes/helpers { field, gather, receive, send, with_settings }
-import ./sketch { at, sketch }
+import ../block { Block }
+import ../max_flow { best_value_by_flow }
+import ./helpers { field, gather, receive, send, with_settings }
+import ../sketch { at, sketch }
 
 // How a block is drawn when it's left and when it's taken, and its symbol in a sketch.
 table Look | left: Str | taken: Str | symbol: Str | value: Int {

@@ -1,7 +1,7 @@
 // Lets turns run out against the whole server.
 import tasks
 import server/scenarios { close, wait, write_bytes }
-import ./scenes/helpers {
+import ./helpers {
   begin, begin_with_keys, dig_left, dig_left_in_turn, field, receive, send, with_server,
   with_settings,
 }
