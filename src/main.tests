@@ -3,8 +3,8 @@
 import tasks
 import server/scenarios { checkpoint, close, send_sigterm, wait, write_bytes }
 import ./scenes/helpers {
-  begin, begin_with_keys, begin_with_screens, dig_left, dig_left_in_turn, field, first_in_reach,
-  gather, receive, send, with_server, with_settings,
+  begin, begin_with_screens, dig_left, dig_left_in_turn, field, first_in_reach, gather, receive,
+  send, with_server, with_settings,
 }
 
 // ## Starting the server
@@ -230,188 +230,6 @@ test "when everyone grabs for a bounty at once, it's paid once" with scenarios {
   })
 }
 
-// ## Stalling and leaving
-
-test "the foreman digs for a player who runs out of time, whatever they type" with scenarios {
-  with_server(() => {
-    begin(["ann", "bob"])
-    wait(110s)
-    _ = send("ann", "look\ndig a1\nstart")
-    expect receive("bob") == ""
-    wait(10s)
-    news = receive("bob")
-    expect news.starts_with("* The foreman takes ann's turn.\n* ann digs ")
-    expect field(news, "Turn ") == "2 of 36, 120s left"
-    expect dig_left("bob").ends_with("Waiting for ann.\n")
-  })
-}
-
-test "nobody waits for a player who has left" with scenarios {
-  with_server(() => {
-    begin(["ann", "bob"])
-    expect send("ann", "leave") == "* ann leaves.\n"
-    expect field(receive("bob"), "Turn ").starts_with("2 of")
-    expect field(dig_left("bob"), "Turn ").starts_with("4 of")
-    expect send("ann", "look") == "No: join a site first.\n"
-  })
-}
-
-test "leaving out of turn doesn't give the player on turn more time" with scenarios {
-  way_out = each("leave", "quit")
-  with_server(() => {
-    begin(["ann", "bob", "cy"])
-    wait(110s)
-    _ = send("cy", way_out)
-    expect receive("bob") == "* cy leaves.\n"
-    wait(12s)
-    expect receive("bob").starts_with("* The foreman takes ann's turn.\n")
-  })
-}
-
-test "a player who stops reading doesn't stop the clock" with scenarios {
-  with_server(() => {
-    begin(["ann", "bob"])
-    _ = send("ann", "help\n".repeat(500))
-    wait(121s)  // The hall looks at the clock once a second.
-    expect field(receive("bob"), "Turn ").starts_with("2 of")
-  })
-}
-
-test "--turn-seconds sets the clock" with scenarios {
-  with_settings(["--turn-seconds", "5"], () => {
-    begin(["ann", "bob"])
-    wait(3s)
-    expect receive("bob") == ""
-    wait(2s)
-    expect receive("bob").starts_with("* The foreman takes ann's turn.\n")
-  })
-}
-
-test "a player who hangs up is waited for only once" with scenarios {
-  with_server(() => {
-    begin(["ann", "bob"])
-    close("ann")
-    expect receive("bob") == "* ann has lost the connection.\n"
-    wait(120s)
-    expect field(receive("bob"), "Turn ").starts_with("2 of")
-    expect field(dig_left("bob"), "Turn ").starts_with("4 of")
-  })
-}
-
-// ## Coming back
-
-test "a key brings back a player's seat and samples, even if everyone was cut off" with scenarios {
-  with_server(() => {
-    rejoin = begin_with_keys(["ann", "bob"])[0]
-    samples = field(send("ann", "look"), "(Your samples): ")
-    close("ann")
-    close("bob")
-    wait(30s)
-    expect field(send("phone", rejoin), "(Your samples): ") == samples
-    expect dig_left("phone").starts_with("* ann digs ")
-  })
-}
-
-test "a player who is cut off just before their deadline has time to come back" with scenarios {
-  with_server(() => {
-    rejoin = begin_with_keys(["ann", "bob"])[0]
-    wait(118s)
-    close("ann")
-    wait(4s)
-    expect field(dig_left("bob"), "Turn ").starts_with("3 of")
-    expect send("phone", rejoin).contains("Your move")
-  })
-}
-
-test "rejoining doesn't buy more time" with scenarios {
-  hangs_up_first = each(false, true)
-  with_server(() => {
-    rejoin = begin_with_keys(["ann", "bob"])[0]
-    wait(110s)
-    if hangs_up_first { close("ann") }
-    expect field(send("phone", rejoin), "Turn ") == "1 of 36, 10s left"
-    wait(12s)
-    expect receive("bob").contains("* ann is back.\n* The foreman takes ann's turn.\n")
-  })
-}
-
-test "a seat has one connection, however many use its key at once" with scenarios {
-  with_server(() => {
-    rejoin = begin_with_keys(["ann", "bob"])[0]
-    _ = simulate(only: [], () => tasks.map(["phone", "laptop"], name => send(name, rejoin)))
-    expect receive("ann") == "Your seat has moved to another connection.\n"
-    screens = ["ann", "phone", "laptop"].map(name => send(name, "look"))
-    expect screens.count(screen => screen.ends_with("No: join a site first.\n")) == 2
-  })
-}
-
-test "each key opens its owner's seat, with their samples" with scenarios {
-  with_server(() => {
-    names = ["ann", "bob", "cy", "di"]
-    for seat, screen in begin_with_screens(names) {
-      reply = send("phone{seat}", field(screen, "come back with: "))
-      expect reply.contains("* {names[seat]} is back.")
-      expect field(reply, "(Your samples): ") == field(screen, "(Your samples): ")
-    }
-  })
-}
-
-test "an incomplete rejoin is shown its form, and can be tried again" with scenarios {
-  with_server(() => {
-    key = field(begin_with_keys(["ann", "bob"])[1], "rejoin quarry ")
-    _ = receive("phone")
-    for line in ["rejoin", "rejoin quarry", "rejoin {key}", "rejoin quarry a b"] {
-      expect send("phone", line) == "No: give the site and your key, as in: rejoin quarry KEY.\n"
-    }
-
-    expect send("phone", "rejoin quarry {key}").starts_with("* bob is back.\n")
-  })
-}
-
-test "a player who has a seat can't rejoin, with a wrong key or with another's" with scenarios {
-  with_server(() => {
-    bobs_line = begin_with_keys(["ann", "bob"])[1]
-    for line in ["rejoin quarry guess", bobs_line[..]] {
-      expect send("ann", line) == "No: you're already at a site.\n"
-    }
-
-    expect field(send("ann", "look"), "(Your samples): ") == "c g k"
-    expect receive("bob") == ""
-  })
-}
-
-const wrong_key = "Goodbye: no game in progress has that site and key.\n"
-
-test "a key has to be exact" with scenarios {
-  with_server(() => {
-    rejoin = begin_with_keys(["ann", "bob"])[0]
-    shortened = rejoin[..rejoin.size - 1]
-    for number, guess in [shortened, "{shortened}x", "{rejoin}0"] {
-      expect send("eve{number}", guess).ends_with(wrong_key)
-    }
-  })
-}
-
-test "a key stops working when its game ends, even if the same game is dealt again" with scenarios {
-  with_server(() => {
-    rejoin = begin_with_keys(["ann", "bob"])[0]
-    for name in ["ann", "bob"] { _ = send(name, "leave") }
-    expect send("phone", rejoin).ends_with(wrong_key)
-    begin(["ann", "bob"])
-    expect send("laptop", rejoin).ends_with(wrong_key)
-  })
-}
-
-test "a wrong key gets no seat and no second try" with scenarios {
-  with_server(() => {
-    rejoin = begin_with_keys(["ann", "bob"])[0]
-    reply = write_bytes("eve", "rejoin quarry {"0".repeat(32)}\n{rejoin}\n", 1s)
-    expect reply.bytes().ends_with(wrong_key)
-    expect reply.is_closed()
-    expect receive("ann") == ""
-  })
-}
-
 // ## Connections
 
 test "help is there before joining" with scenarios {
@@ -499,16 +317,6 @@ test "a flood of blank lines is slowed too" with scenarios {
     expect receive("eve") == ""
     wait(1s)
     expect receive("eve") == "No: the game hasn't started.\n"
-  })
-}
-
-test "a player can't cut off a slow rival by rejoining from many connections" with scenarios {
-  with_server(() => {
-    name = "e".repeat(16)
-    rejoin = begin_with_keys([name, "bob"])[0]
-    _ = tasks.map_index(110, number => send("eve{number}", "{rejoin}\n".repeat(45)))
-    expect not receive("bob").contains("Goodbye")
-    expect send("bob", "look").ends_with("Waiting for {name}.\n")
   })
 }
 

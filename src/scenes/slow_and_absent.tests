@@ -1,4 +1,4 @@
-// Lets turns run out against the whole server.
+// What happens to a player who is slow, leaves or is cut off.
 import tasks
 import server/scenarios { close, wait, write_bytes }
 import ./helpers {
@@ -9,7 +9,100 @@ import ./helpers {
 // Waits for the current turn to run out, and returns what this player then hears.
 fn time_out(listener: Str) -> Text { write_bytes(listener, "", 122s).bytes().utf8_lossy() }
 
-// ## An empty chair
+// ## A turn that runs out
+
+test "the foreman digs for a player who runs out of time, whatever they type" with scenarios {
+  with_server(() => {
+    begin(["ann", "bob"])
+    wait(110s)
+    _ = send("ann", "look\ndig a1\nstart")
+    expect receive("bob") == ""
+    wait(10s)
+    news = receive("bob")
+    expect news.starts_with("* The foreman takes ann's turn.\n* ann digs ")
+    expect field(news, "Turn ") == "2 of 36, 120s left"
+    expect dig_left("bob").ends_with("Waiting for ann.\n")
+  })
+}
+
+test "a player who stops reading doesn't stop the clock" with scenarios {
+  with_server(() => {
+    begin(["ann", "bob"])
+    _ = send("ann", "help\n".repeat(500))
+    wait(121s)  // The hall looks at the clock once a second.
+    expect field(receive("bob"), "Turn ").starts_with("2 of")
+  })
+}
+
+test "--turn-seconds sets the clock" with scenarios {
+  with_settings(["--turn-seconds", "5"], () => {
+    begin(["ann", "bob"])
+    wait(3s)
+    expect receive("bob") == ""
+    wait(2s)
+    expect receive("bob").starts_with("* The foreman takes ann's turn.\n")
+  })
+}
+
+// ## Leaving and being cut off
+
+test "nobody waits for a player who has left" with scenarios {
+  with_server(() => {
+    begin(["ann", "bob"])
+    expect send("ann", "leave") == "* ann leaves.\n"
+    expect field(receive("bob"), "Turn ").starts_with("2 of")
+    expect field(dig_left("bob"), "Turn ").starts_with("4 of")
+    expect send("ann", "look") == "No: join a site first.\n"
+  })
+}
+
+test "leaving out of turn doesn't give the player on turn more time" with scenarios {
+  way_out = each("leave", "quit")
+  with_server(() => {
+    begin(["ann", "bob", "cy"])
+    wait(110s)
+    _ = send("cy", way_out)
+    expect receive("bob") == "* cy leaves.\n"
+    wait(12s)
+    expect receive("bob").starts_with("* The foreman takes ann's turn.\n")
+  })
+}
+
+test "a player who hangs up is waited for only once" with scenarios {
+  with_server(() => {
+    begin(["ann", "bob"])
+    close("ann")
+    expect receive("bob") == "* ann has lost the connection.\n"
+    wait(120s)
+    expect field(receive("bob"), "Turn ").starts_with("2 of")
+    expect field(dig_left("bob"), "Turn ").starts_with("4 of")
+  })
+}
+
+test "a player who is cut off just before their deadline has time to come back" with scenarios {
+  with_server(() => {
+    rejoin = begin_with_keys(["ann", "bob"])[0]
+    wait(118s)
+    close("ann")
+    wait(4s)
+    expect field(dig_left("bob"), "Turn ").starts_with("3 of")
+    expect send("phone", rejoin).contains("Your move")
+  })
+}
+
+test "rejoining doesn't buy more time" with scenarios {
+  hangs_up_first = each(false, true)
+  with_server(() => {
+    rejoin = begin_with_keys(["ann", "bob"])[0]
+    wait(110s)
+    if hangs_up_first { close("ann") }
+    expect field(send("phone", rejoin), "Turn ") == "1 of 36, 10s left"
+    wait(12s)
+    expect receive("bob").contains("* ann is back.\n* The foreman takes ann's turn.\n")
+  })
+}
+
+// ## Two missed turns in a row
 
 test "a player who misses two turns in a row leaves, and can come back" with scenarios {
   with_server(() => {
