@@ -1,11 +1,59 @@
-// Plays random games against the whole server, and checks the results as a player could: from the
-// text alone, against the moves that were announced and a textbook solver.
+// How a game ends, and the results that its players are shown.
 import random { Rng }
 import server/scenarios
 import ../block { Block }
 import ../max_flow { best_value_by_flow }
-import ./helpers { field, gather, receive, send, with_settings }
 import ../sketch { at, sketch }
+import ./helpers {
+  begin, dig_left, dig_left_in_turn, field, gather, receive, send, with_server, with_settings,
+}
+
+test "a whole game ends with the best pit, and frees the site for another" with scenarios {
+  with_server(() => {
+    names = ["ann", "bob", "cy"]
+    begin(names)
+    for turn in 0..35 { expect not dig_left(names[turn % 3]).contains("[pit]") }
+    results = dig_left("cy").cut_text("The shift is over.").1 else panic("no results")
+    expect results.contains("The best [pit] you could have dug together")
+    expect receive("ann").ends_with(results) and receive("bob").ends_with(results)
+    expect send("bob", "join quarry bob").contains("The crew is bob.")
+  })
+}
+
+test "the last turn returns each open bounty, even one that it offers" with scenarios {
+  with_server(() => {
+    begin(["ann", "bob"])
+    dig_left_in_turn(["ann", "bob"], 34)
+    _ = send("ann", "offer 5 m1")
+    _ = receive("bob")
+    for news in [send("bob", "offer 3 m1"), receive("ann")] {
+      expect news.lines()[..3] == [
+        "* bob offers 3 for clearing m1.",
+        "* ann's bounty of 5 on m1 is returned.",
+        "* bob's bounty of 3 on m1 is returned.",
+      ]
+      expect field(news, "ann ends with ") == "43 (digging +23, bounties 0)"
+      expect field(news, "bob ends with ") == "7 (digging -13, bounties 0)"
+    }
+  })
+}
+
+test "the best pit may have more blocks than any crew could dig" with scenarios {
+  with_settings(["--seed", "81618"], () => {
+    begin(["ann", "bob"])
+    dig_left_in_turn(["ann", "bob"], 35)
+    results = dig_left("bob")
+    expect field(results, "The [pit] you dug: ") == "36 blocks, net +16"
+    expect field(results, "you could have dug together: ") == "74 blocks, net +52"
+    expect results.contains("  bob ends with 41 ") and results.contains("  ann ends with 15 ")
+    expect results.ends_with("\nbob wins.\n")
+  })
+}
+
+// ## Random games
+
+// These check the results as a player could: from the text alone, against the moves that were
+// announced and a textbook solver.
 
 // How a block is drawn when it's left and when it's taken, and its symbol in a sketch.
 table Look | left: Str | taken: Str | symbol: Str | value: Int {
