@@ -6,6 +6,17 @@ import ./refusal { Refusal }
 pub const max_players = 4
 pub const stake = 20  // What each player starts with.
 
+// These two limits aren't rules of the game, and no game comes near them. They're only for proving
+// that no sum overflows.
+//
+// Nobody gains or loses more than this by digging, or is deeper in debt. Any round number would do
+// that's above the worth of a whole hill of gold.
+pub const digging_limit = 1_000_000
+
+// No player's cash and no open bounty is more than this, and nor is the number of open bounties.
+// It's four players' digging and four players' debts, rounded up to leave room for their stakes.
+pub const money_limit = 10 * digging_limit
+
 pub type Seat = Int where 0 <= it < max_players
 pub type Coins = Int where it >= 1
 
@@ -70,10 +81,10 @@ pub spec fn Bank.is_within(self, limit: Int) -> Bool {
 
 // Bounties only move money, so a limit on digging and on debts keeps every sum far from overflow.
 pub proof fn sums_are_small(bank: Bank) {
-  require bank.is_within(1_000_000)
-  claim every seat in 0..max_players { bank.cash[seat] <= 10_000_000 }
-  claim every bounty in bank.bounties { bounty.set_aside() <= 10_000_000 }
-  claim bank.bounties.count(bounty => bounty.status is :open) <= 10_000_000
+  require bank.is_within(digging_limit)
+  claim every seat in 0..max_players { bank.cash[seat] <= money_limit }
+  claim every bounty in bank.bounties { bounty.set_aside() <= money_limit }
+  claim bank.bounties.count(bounty => bounty.status is :open) <= money_limit
 
   prove bank.bounties.sum(bounty => bounty.set_aside()) >= 0
   prove bank.bounties.count(bounty => bounty.status is :open)
@@ -84,7 +95,7 @@ pub fn Bank.new() -> Bank { Bank {} }
 
 // Pays a digger for ore, or charges them for hauling anything else.
 pub fn Bank.book(edit self, digger: Seat, material: Material) {
-  proved require @is_within(1_000_000)
+  proved require @is_within(digging_limit)
   claim never panics
 
   proof sums_are_small(self)
@@ -104,7 +115,7 @@ pub fn Bank.offer(edit self, sponsor: Seat, coins: Coins, blocks: [Block]) {
 
 // Settles the bounties whose last block `digger` has just taken.
 pub fn Bank.settle_cleared(edit self, floor: Profile, digger: Seat) {
-  proved require @is_within(1_000_000)
+  proved require @is_within(digging_limit)
   claim never panics
   claim every seat in 0..max_players { @cash[seat] >= old @cash[seat] }
   claim @mined == old @mined and @bounties.size == old @bounties.size
@@ -128,7 +139,7 @@ pub fn Bank.settle_cleared(edit self, floor: Profile, digger: Seat) {
 
 // Gives each open bounty back to its sponsor.
 pub fn Bank.return_unclaimed(edit self) {
-  proved require @is_within(1_000_000)
+  proved require @is_within(digging_limit)
   claim never panics
   claim every seat in 0..max_players { @cash[seat] >= old @cash[seat] }
   claim @mined == old @mined and @bounties.size == old @bounties.size
@@ -155,7 +166,7 @@ pub fn Bank.return_unclaimed(edit self) {
 
 // This is the only way out for money that's been set aside.
 fn Bank.release(edit self, number: Size, to: Seat) {
-  proved require @is_within(1_000_000)
+  proved require @is_within(digging_limit)
   proved require number < @bounties.size and @bounties[number].status is :open
   claim never panics
 

@@ -1,5 +1,5 @@
 // The lines that a player can type.
-import ./bank { Coins }
+import ./bank { Coins, money_limit }
 import ./block { Block }
 import ./computer { Grade }
 import ./game { Move }
@@ -62,9 +62,9 @@ fn parse_name(word: Str) -> Name { Name.of(word) else fail Refusal.bad_name }
 fn parse_coins(word: Str) -> Coins {
   claim succeeds == (parsed_int(word) is some(typed) and typed >= 1)
 
-  // It's what was typed, unless both are more than anyone can have (see bank.sums_are_small).
+  // It's what was typed, unless both are more than anyone can have.
   claim if succeeds and parsed_int(word) is some(typed) {
-    result == typed or min(result, typed) > 10_000_000
+    result == typed or min(result, typed) > money_limit
   }
 
   number = word.parse_int() catch error {

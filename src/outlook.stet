@@ -1,10 +1,15 @@
 // What a computer player takes the position to be, with a guess for each block that it can't see.
-import ./bank { Bounty, Seat, sums_are_small }
+import ./bank { Bounty, Seat, max_players, money_limit, sums_are_small }
 import ./block { Block, Column, Material, max_height, width }
 import ./geology
 import ./hill { Ground, Profile }
 import ./view { View }
 import ./wheel { Bite, bites_in_reach, can_bite, floor_after }
+
+// No bite is worth more than this to a computer player. At worst it clears `money_limit` bounties
+// of `money_limit` coins each, and a veteran counts each coin once for every seat. One more such
+// share covers the blocks themselves, and an imagined bounty.
+pub const bite_limit = (max_players + 1) * money_limit * money_limit
 
 pub data Outlook {
   seat: Seat,
@@ -16,11 +21,11 @@ pub data Outlook {
   bounties: List<Bounty>,  // only the open ones
 }
 
-// There are so few bounties, and such small ones, that no sum of them can overflow. The limits are
-// bank.sums_are_small's, with room for the offers that a veteran imagines making.
+// There are so few bounties, and such small ones, that no sum of them can overflow. `imagined`
+// leaves room for the offers that a veteran imagines making.
 pub spec fn Outlook.has_small_bounties(self, imagined: Int) -> Bool {
-  @bounties.size <= 10_000_000 + imagined
-    and every bounty in @bounties { bounty.coins <= 10_000_000 }
+  @bounties.size <= money_limit + imagined
+    and every bounty in @bounties { bounty.coins <= money_limit }
 }
 
 // Takes each hidden block to be the dirt that the shading shows.
@@ -55,7 +60,7 @@ fn Outlook.apparent_value(self, digger: Seat, block: Block) -> Int {
 pub fn Outlook.gain(self, digger: Seat, bite: Bite) -> Int {
   proved require @has_small_bounties(imagined: 1)
   claim never panics
-  claim result.abs() <= 1 << 50
+  claim result.abs() <= bite_limit
 
   floor = floor_after(@floor, bite)
   collected = @bounties.sum(bounty => {

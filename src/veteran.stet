@@ -1,9 +1,9 @@
 // The veteran tries each of its moves on a few hills that fit what it can see. It plays each one on
 // as if everyone were greedy, and makes the move that leaves it furthest ahead of the others.
-import ./bank { Bounty, Seat, sums_are_small }
+import ./bank { Bounty, Seat, max_players, money_limit, sums_are_small }
 import ./block { Block, max_height, width }
 import ./game { Move }
-import ./outlook { Outlook }
+import ./outlook { Outlook, bite_limit }
 import ./view { View }
 import ./wheel { Bite, bites_in_reach, floor_after }
 
@@ -13,6 +13,9 @@ const guess_count = 4
 // Looking further ahead wins fewer games, since the guesses and the greedy replies drift from the
 // real ones.
 const rounds_ahead = 2
+
+// No lead is more than this, which is one bite for each turn that's imagined.
+const lead_limit = rounds_ahead * max_players * bite_limit
 
 pub fn choose(view: View) -> Move {
   proved require view.is_in_play()
@@ -70,9 +73,9 @@ fn with_guessed_ore(take outlook: Outlook, view: View, number: Size) -> Outlook 
 // What the veteran gains on its rivals, summed over them, by this move and the turns that follow.
 fn lead_after(view: View, take outlook: Outlook, move: Move) -> Int {
   proved require view.is_in_play(), outlook.has_small_bounties(imagined: 0)
-  proved require if move is :offer(coins, _) { coins <= 10_000_000 }
+  proved require if move is :offer(coins, _) { coins <= money_limit }
   claim never panics
-  claim result.abs() <= 1 << 55
+  claim result.abs() <= lead_limit
 
   var lead = 0
   match move {
@@ -81,7 +84,7 @@ fn lead_after(view: View, take outlook: Outlook, move: Move) -> Int {
   }
 
   for turn in 1..min(rounds_ahead * view.crew_size, view.turns_left) {
-    invariant outlook.has_small_bounties(imagined: 1) and lead.abs() <= turn * (1 << 50)
+    invariant outlook.has_small_bounties(imagined: 1) and lead.abs() <= turn * bite_limit
 
     if outlook.floor.all(height => height == 0) { break }
     digger = (view.seat + turn) % view.crew_size
@@ -97,7 +100,7 @@ fn lead_after(view: View, take outlook: Outlook, move: Move) -> Int {
 fn imagine_bite(edit outlook: Outlook, view: View, digger: Seat, bite: Bite) -> Int {
   proved require view.is_in_play(), outlook.has_small_bounties(imagined: 1)
   claim never panics
-  claim outlook.has_small_bounties(imagined: 1) and result.abs() <= 1 << 50
+  claim outlook.has_small_bounties(imagined: 1) and result.abs() <= bite_limit
 
   floor = floor_after(outlook.floor, bite)
   mined = bite.blocks().sum(block => outlook.material(block).value)

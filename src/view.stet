@@ -1,6 +1,6 @@
 // What one player may know of a game. Their screen is drawn from this alone, and a computer player
 // is given nothing else.
-import ./bank { Bank, Seat, max_players }
+import ./bank { Bank, Seat, digging_limit, max_players }
 import ./block { Block, Column, Material, max_height, width }
 import ./game { Game, Move, shift_length }
 import ./geology
@@ -39,7 +39,7 @@ pub spec fn is_hidden(game: Game, seat: Seat, block: Block) -> Bool {
 pub spec fn View.is_in_play(self) -> Bool {
   2 <= @crew_size <= max_players
     and (any height in @floor { height > 0 })
-    and @bank.is_within(1_000_000)
+    and @bank.is_within(digging_limit)
 }
 
 // Whether the viewer may make this move on their turn. It never depends on what's hidden.
