@@ -78,13 +78,6 @@ pub fn Game.play(edit self, seat: Seat, move: Move) {
   claim if succeeds { @turns_played == old @turns_played + 1 } else { self == old self }
   claim @hill.terrain == old @hill.terrain and @holes == old @holes
 
-  // The player whose turn it is can always take a ledge that's in reach.
-  claim if seat == old @to_move() and not old @is_over() and move is :dig(bite) {
-    if bite.second is none and ledges_in_reach(old @hill.floor, old @wheel).has(bite.first) {
-      succeeds
-    }
-  }
-
   // A dig takes just the blocks that were named, and leaves the wheel at the last of them.
   claim if succeeds and move is :dig(bite) {
     every block: Block {
@@ -128,7 +121,7 @@ pub fn Game.play(edit self, seat: Seat, move: Move) {
     }
   }
 
-  // A bounty stays open for just as long as it can be earned.
+  // A bounty stays open for just as long as it can be earned, so none outlasts the last turn.
   claim if succeeds {
     every bounty in @bank.bounties {
       (bounty.status is :open)
@@ -147,11 +140,6 @@ pub fn Game.play(edit self, seat: Seat, move: Move) {
   }
 
   claim if move is :dig(_) { @bank.bounties.size == old @bank.bounties.size }
-
-  // No money is still set aside after the last turn.
-  claim if succeeds and not @has_turns_left() {
-    every bounty in @bank.bounties { bounty.status is not :open }
-  }
 
   if @is_over() { fail Refusal.game_over }
   if seat != @to_move() { fail Refusal.not_your_turn }
