@@ -21,7 +21,9 @@ test "a rookie takes a second block for a bounty only if that gains more than on
   expect next_move(:rookie, game) == expected
 }
 
-// What a bite would gain by the ticket's words, or none if the game refuses it.
+// What a rookie should expect from a bite: the blocks that it can see at their value, the others as
+// the dirt of their depth, and the bounties that it collects. It's none if the game refuses the
+// bite.
 fn gain_on_trying(game: Game, bite: Bite) -> Int? {
   seat = game.to_move()
   var after = game

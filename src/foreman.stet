@@ -1,4 +1,5 @@
-// The foreman digs for a player who is out of time, so that waiting is never a way to pass.
+// The foreman digs for a person whose time has run out, or who has left or been given up on. So the
+// game goes on, and neither waiting nor leaving is a way to pass.
 import ./block { Block }
 import ./view { View }
 import ./wheel { Bite, is_in_reach, ledges_in_reach }

@@ -44,19 +44,20 @@ pub fn rules() -> Text {
 
 pub fn legend() -> Text {
   """
-    Dirt: {price_list(Material.all.filter(material => not material.is_ore()))}
-    Ore:  {price_list(Material.all.filter(material => material.is_ore()))}
+    Dirt: {describe_materials(Material.all.filter(material => not material.is_ore()))}
+    Ore:  {describe_materials(Material.all.filter(material => material.is_ore()))}
     Shaded ground may hide ore. Only you can see what's in (round brackets).
     <@@> is the wheel, which reaches what's in [square ones]. A * marks a bounty.
     """
 }
 
-fn price_list(materials: [Material]) -> Text {
-  prices = materials.map(material => {
+// Such as "Cu copper +8   Ag silver +14".
+fn describe_materials(materials: [Material]) -> Text {
+  entries = materials.map(material => {
     "{screen.texture(material).trim()} {material.name} {screen.signed(material.value)}"
   })
 
-  prices.join("   ")
+  entries.join("   ")
 }
 
 expect rules().lines().all(line => line.size <= 80)

@@ -1,4 +1,6 @@
 // Works out what has to be dug to get at some blocks, and what a player can expect it to come to.
+part proofs/price
+
 import ./bank { Seat }
 import ./block { Block, holds_up, max_height, width }
 import ./game { Game }
@@ -67,21 +69,6 @@ pub fn Price.new(view: View, named: [Block]) -> Price {
   Price { blocks, unseen, net: blocks.sum(block => view.apparent_material(block).value) }
 }
 
-// Nothing calls this. It's here to be proved.
-pub fn a_net_is_the_least_it_can_be(game: Game, seat: Seat, named: [Block]) -> ProofOnly<Bool> {
-  proved require seat < game.holes.size
-  proved require is_as_shaded(game.hill.terrain.surface, game.hill.terrain.ground)
-  claim if succeeds { result }
-
-  price = Price(View(game, seat), named)
-  spec real = price.blocks.sum(block => game.hill.terrain.material(block).value)
-  proof_only(
-    price.unseen == price.blocks.count(block => is_hidden(game, seat, block))
-      and price.net <= real
-      and (price.unseen > 0 or price.net == real)
-  )
-}
-
 // The named blocks and all that have to go before them, from the top down and from left to right.
 fn blocks_to_dig(floor: Profile, named: [Block]) -> List<Block> {
   claim is_in_reading_order(result)
@@ -111,27 +98,6 @@ fn must_go(floor: Profile, named: [Block], block: Block) -> Bool {
 // What a block holds up spreads by one column on each side with each level.
 fn is_in_cone(tip: Block, block: Block) -> Bool {
   (block.column - tip.column).abs() <= block.level - tip.level
-}
-
-// The next block down toward a cone's tip is in the cone too, and on a gentle slope it still
-// stands.
-proof fn none_is_spare(floor: Profile, named: [Block], blocks: [Block]) {
-  require is_gentle(floor), every block: Block { blocks.has(block) == must_go(floor, named, block) }
-  claim has_none_to_spare(named, blocks)
-
-  prove every block in blocks {
-    named.has(block) or any lower in blocks { holds_up(lower, block) }
-  } by {
-    if named.first_where(goal => is_in_cone(goal, block)) is some(tip) and tip != block {
-      spec lower = Block {
-        column: block.column + (tip.column - block.column).sign(),
-        level: block.level - 1,
-      }
-
-      prove is_in_cone(tip, lower) and stands(floor, lower)
-      prove blocks.has(lower) and holds_up(lower, block)
-    }
-  }
 }
 
 // Such as "Price: 1 block, net -1: h8" or "Price: 2 blocks (1 unseen), net -2 or more: h8 h7".
