@@ -1,22 +1,28 @@
 # Who Digs the Dirt
 
-A drafting game for two to four players, served over TCP. You share one digging wheel and one hill.
-Ore pays and dirt costs, and whoever clears the dirt may be handing the ore to the next player.
+This is a server for a drafting game that two to four friends play over TCP, each with a plain line
+client such as `nc`. You share one digging wheel and one hill. Ore pays and dirt costs, and whoever
+clears the dirt may be handing the ore to the next player. Everyone starts with 20 coins, and the
+richest after 36 turns wins.
+
+## Running a game
+Build the server and start it:
 
     stet build
-    tmp/main --listen 127.0.0.1:7000
+    tmp/main --listen 127.0.0.1:7000 --seed 7
 
-Each player connects with a line client, such as `nc 127.0.0.1 7000`, and types `join quarry ann`
-with the same site name and a name of their own. Then any of them types `start`. Many sites can
-play at once. On your own, type `join quarry ann`, `hire rex rookie` and `start`.
+Open three more terminals, for ann, bob and cy, and run `nc 127.0.0.1 7000` in each. Then type these
+lines in this order. The players meet at a *site*, which is any name that they agree on.
 
-`--turn-seconds N` sets the turn clock, from 1 to 600 (120 by default). `--seed N` deals the same
-hill in every game, for practice. **With `--seed` the ore is no secret:** anyone can learn the whole
-hill by finishing another game, even while yours is going on.
+| In the terminal of | Type |
+|-|-|
+| ann | `join quarry ann` |
+| bob | `join quarry bob` |
+| cy | `join quarry cy` |
+| ann | `start` |
+| ann | `offer 4 h8 h7` |
 
-## How to play
-Everyone starts with 20 coins, and the richest after 36 turns wins. This is ann's screen with
-`--seed 7` and a crew of ann, bob and cy, after she has typed `offer 4 h8 h7`:
+ann has spent her turn offering 4 coins to whoever clears two blocks, and her screen now ends with:
 
     Turn 2 of 36, 120s left
                                      <@@>
@@ -34,10 +40,27 @@ Everyone starts with 20 coins, and the richest after 36 turns wins. This is ann'
     Open: ann's bounty of 4 on h8 h7
     Waiting for bob.
 
+She wants the copper at i6, which only she knows of. If she types `price i6`, she's told
+`Price: 4 blocks (1 unseen), net +5 or more: h8 h7 i7 i6`. bob can't see the copper, so he's told
+`(2 unseen), net -4 or more` for the same blocks.
+
+Now bob types `dig l5`, cy takes the bounty with `dig h8 h7`, and ann takes the copper with
+`dig i7 i6`. That brings them to turn 5, with `Cash: ann 23, bob 19, cy 22`. After the last turn the
+server lays the hill open. It shows the pit that they dug, and the most profitable one that they could
+have dug together.
+
+To play on your own, type `join quarry ann`, `hire rex rookie` and `start`. Many sites can play at once.
+
+**Leave out `--seed` for a real game.** It deals the same hill in every game, which is good for practice,
+but anyone can then learn where all the ore is by finishing another game, even while yours is going on.
+The other option is `--turn-seconds N`, which gives each turn from 1 to 600 seconds in place of 120.
+The server exits with 2 if an option is bad, and with 1 if it can't listen.
+
+## How to play
 - **Values.** Soil `....` is -1, clay `::::` -2 and rock `####` -3. Any shaded block may turn out to
   be copper `Cu` (+8), silver `Ag` (+14) or gold `Au` (+24).
 - **Samples.** Everyone sees the top block of each column. Only you see the three columns that you
-  drilled, in `( )`.
+  drilled, which are shown in `( )`.
 - **The slope rule.** A block holds up the one above it and the one on each side of that. Once all
   three are gone it's a *ledge*, and can be taken.
 - **The wheel** `<@@>` reaches the ledge under it and the nearest two on each side, shown in `[ ]`.
@@ -55,25 +78,28 @@ Everyone starts with 20 coins, and the richest after 36 turns wins. This is ann'
 | `leave`, `quit` | give up your seat, and with `quit` hang up too |
 | `rejoin SITE KEY` | get your seat back, with the key that you were given at the start |
 
-Here ann's `price i6` gets `Price: 4 blocks (1 unseen), net +5 or more: h8 h7 i7 i6`. A block that you
-can't see counts as the dirt that its shading shows, which is the least it can be worth. So bob is
-told `(2 unseen), net -4 or more` for the same blocks. With none unseen the net is exact, as in
-`Price: 1 block, net -1: h8`.
+In a price, a block that you can't see counts as the dirt that its shading shows, which is the least it
+can be worth. If you can see them all, the net is exact, as in `Price: 1 block, net -1: h8`.
 
-If bob types `dig l5` and cy takes the bounty with `dig h8 h7`, ann has `dig i7 i6`, and the copper
-that only she knew of. At the end the server lays the hill open, and shows the pit that you dug and
-the most profitable one that you could have dug together.
-
-If your time runs out or you leave, a foreman digs for you.
-
-If it runs out on two or more of your turns in a row, and another person at the site is connected,
-you give up your seat as if you'd typed `leave`, and are told how to `rejoin`. Only an accepted move
-or a rejoin starts the count again.
-
-Nobody can tell which turn a line was meant for. So for five seconds after the foreman takes a turn
-whose time ran out, or half a turn's time if that's less, a dig or an offer from that seat is refused
-as too late, whoever's turn it is. Other commands and other seats aren't affected, and no turn gets
-more time.
+## If a player is slow or absent
+- **If your time runs out,** a foreman takes your turn. He digs the most valuable single block in reach,
+  or the leftmost of several, on your account. The server looks at the clock once a second, so a turn can
+  run up to a second over. Nothing that anyone does adds time to a turn.
+- **If you move just after that,** you're told that it's too late, since nobody can tell which turn your
+  line was meant for. This lasts for five seconds, or half a turn's time if that's less. It applies to
+  any well-formed dig or offer from your seat, whoever's turn it is, and even if you rejoin.
+- **If your time runs out on two or more turns in a row,** and another person at the site is connected,
+  you give up your seat as if you'd typed `leave`, and are told how to rejoin. That's so even on the game's
+  last turn. A turn that you missed with nobody else connected still counts, and only an accepted move or
+  a rejoin starts the count again.
+- **If you leave,** the foreman takes each of your turns at once.
+- **If you're cut off,** the game waits for you until a turn of yours runs out when you've been away for
+  at least a turn's time. After that, it's as if you had left. Before the start, being cut off gives up
+  your seat at once.
+- **To come back,** type the `rejoin` line that you were given at the start. It takes the seat from any
+  connection that still has it.
+- **A site closes** when its game ends, or when no person is left to wait for. Its keys then stop working,
+  so a player who is away at the end, or has just lost their seat, doesn't see the results.
 
 ## Computer players
 A computer player has its own stake and samples, sees only what a person in its seat would, and moves
@@ -97,8 +123,8 @@ follow, a person's move was answered in a median of 0.6 ms over 2,700 moves, and
 The worst was 7 ms while 1,990 other such games were running out of time.
 
 ## What's proved
-These rules are proved for every hill and every sequence of moves. The proofs are about one site and
-its game. What lies between that and your screen is [only tested](#whats-only-tested).
+`stet prove` proves the rules below for every hill and every sequence of moves. The proofs are about one
+site and its game. What lies between that and your screen is [only tested](#whats-only-tested).
 
 - **Safe slopes.** A block is taken only once all the blocks that it holds up are gone (src/hill.stet).
 - **Bounties.** A bounty comes out of cash that its sponsor has. It's paid once, exactly when another
@@ -109,65 +135,76 @@ its game. What lies between that and your screen is [only tested](#whats-only-te
 - **Moves.** A move is accepted exactly when the rules above allow it, and a refused move changes
   nothing. A dig takes just the blocks that you named, on your account. An offer leaves the hill and the
   wheel alone. While a block is left, some ledge is in reach (src/rulebook.stet, src/game.stet,
-  src/wheel.stet, src/site.stet). Any whole number from 1 up is read as an offer's coins, however many
-  digits it has (src/command.stet).
+  src/wheel.stet, src/site/turns.stet). Any whole number from 1 up is read as an offer's coins, however
+  many digits it has (src/command.stet).
 - **The best pit** obeys the slope rule, and no pit that obeys it is worth more. It ignores the number
-  of turns and the wheel's reach, so on a rare hill no crew can match it. The results come only once the
-  game is over (src/best_pit.stet, src/report.stet).
+  of turns and the wheel's reach, so on a rare hill, such as seed 81618's, no crew can match it. The
+  results come only once the game is over (src/best_pit.stet, src/report.stet).
 - **Secrets.** Your board, your prices, the foreman's choice and the refusal of a move never depend on
   ground that's hidden from you, or on where the others drilled. A move and its report show only the
   blocks that it takes or lays bare (src/privacy.stet). Your board and your prices are addressed to you
-  alone, and `rejoin` hands over a seat only for its key (src/site.stet).
+  alone, and `rejoin` hands over a seat only for its key (src/site.stet, src/site/seating.stet).
 - **Prices.** In a game, you get a price exactly when all the blocks that you name are still there. It
   lists them and just what the slope rule demands, once each, from the top down and from left to right.
   It counts the blocks that you can't see. On any hill that the server can make, the real net is never
   below its net, and equals it when none is unseen. Answering changes nothing at the site
-  (src/price.stet, src/view.stet, src/geology.stet, src/site.stet).
-- **The clock.** Each turn gets the same time, and nothing that anyone does adds to it. A turn that's
-  found to be overdue is ended. The foreman then takes the most valuable single block in reach, which
-  is always a legal move (src/site.stet, src/foreman.stet).
-- **Late moves.** A move is refused as too late exactly when a turn of that seat's was ended as overdue
-  less than five seconds ago, or half a turn if that's less. It then changes nothing (src/site.stet).
-- **Missed turns.** When your turn is ended as overdue while you're connected, you lose your seat
-  exactly when another person is connected and you've already missed a turn since you last moved or
-  rejoined (src/site.stet).
-- **Absent players.** In a game, you count as gone only if you've left, have lost your seat in that
-  way, or have been marked as cut off for a whole turn's time. The game never waits for a person who
-  is gone, and waits for every other (src/site.stet). There's one exception, outside the proofs: a
-  server that already has 2,000 sites makes room for another by dropping a game whose people are all
-  cut off.
+  (src/price.stet, src/proofs/price.stet, src/view.stet, src/geology.stet, src/site.stet).
+- **Slow and absent players.** Each turn gets the same time, and nothing adds to it. A turn that's found
+  to be overdue is ended, and the foreman's dig is legal and is the one described
+  [above](#if-a-player-is-slow-or-absent). A move is refused as too late, and a connected player loses
+  their seat for missing turns, exactly when that section says. A player who is marked as cut off keeps
+  their seat for at least a turn's time, and nothing else but leaving costs anyone a seat in a game. The
+  game never waits for a person who has lost their seat, and waits for every other (src/site.stet,
+  src/site/, src/foreman.stet). There's one exception, outside the proofs: a server that already has
+  2,000 sites makes room for another by dropping a game whose people are all cut off.
 - **Computer players** never cheat: a move doesn't depend on ground that's hidden from that player, or
   on where the others drilled (src/privacy.stet). Each always finds a legal move, and a rookie never
   offers (src/computer.stet). It moves on its own turn, with no wait and no foreman. Nobody can take its
   seat in a game or see its board, and it can't keep a game going with no person left. `fire` removes
-  just the one that was named, and only before the start (src/site.stet).
+  just the one that was named, and only before the start (src/site.stet, src/site/).
 - **Panics.** Applying a move, ending an overdue turn, and drawing a board or the results never panic
-  (src/game.stet, src/site.stet). Other code might. The server's libraries should then undo the command
-  and end only that connection, which this project neither proves nor tests.
+  (src/game.stet, src/site.stet, src/site/). Other code might. The server's libraries should then undo
+  the command and end only that connection, which this project neither proves nor tests.
 
 The proofs take the blocks' values, `holds_up`, `stands` and `Terrain.material` as definitions.
 
-### What's only tested
-- **What you type and read.** Reading the rest of a command, and passing it to the right site as the
-  right player's, with the right time. Delivering the answer. The pictures, wording and figures of
-  boards, prices and results, including who won.
-- **Other ways for a secret to get out.** That no other message gives away ground, samples or a key,
-  whether a person's or a computer player's (src/privacy.tests).
-- **Time and connections.** That each site's clock is checked every second, that only a player who
-  really is cut off is marked so, and that one who stays away is given up on (src/turn_clock.tests).
-  That a site closes when it's finished (src/hall.tests). That a player who loses their seat for
-  missing turns is told how to rejoin, and can (src/missed_turns.tests).
-- **Limits and keys.** The limits on connections, lines, joins and rejoins, though it's proved that no
-  line skips its connection's pacing (src/talk.stet). Making keys, and that the right key is accepted.
-- **The rest of the game.** Making hills, hiring, that a rookie picks the bite that it should, a
-  veteran's strength and speed, and that the best pit is the smallest of its value.
+## What's only tested
+`stet test --scripts` runs the tests. They cover these things, which no proof does.
+
+- **What you type and read.** The server reads the rest of a command, passes it to the right site as the
+  right player's with the right time, and delivers the answer. Boards, prices and results have the right
+  pictures, wording and figures, including who won (src/scenes/).
+- **Other ways for a secret to get out.** No other message gives away ground, samples or a key, whether a
+  person's or a computer player's (src/privacy.tests).
+- **Time and connections.** Each site's clock is checked every second, only a player who really is cut
+  off is marked so, and one who stays away is given up on (src/turn_clock.tests). A site closes when it's
+  finished, and a connection that has lost its seat is free to take another (src/hall.tests). A player
+  who loses their seat for missing turns is told how to rejoin, and can
+  (src/scenes/slow_and_absent.tests).
+- **Limits and keys.** The limits on connections, lines, joins and rejoins hold, each person gets a key
+  of their own, and the right key is accepted. It's proved only that no line skips its connection's
+  pacing (src/talk.stet).
+- **The rest of the game.** Hills are made as they should be, hiring works, a rookie picks the bite that
+  it should, a veteran is strong and quick enough, and the best pit is the smallest of its value.
 
 Neither proofs nor tests cover what you could guess of hidden ground from other players' moves, from how
 long a reply takes, or from how hills are made.
 
-## Where the rest is
-In src/, talk.stet serves one connection, command.stet parses its lines, and hall.stet has what the
-connections share. site.stet runs one crew's game, geology.stet makes its hill, and screen.stet and
-report.stet draw it. price.stet prices a dig. computer.stet chooses a computer player's move, with
-outlook.stet and veteran.stet. main.tests, hiring.tests, pricing.tests and missed_turns.tests play
-against the whole server on a simulated network, and the scripts in test/ on a real one.
+## A guide to the files
+NOTES.md has the rules that must always hold, and the finer points that this page leaves out. The code
+is in src/.
+
+| For | Read |
+|-|-|
+| Connections | main.stet starts the server, talk.stet serves one connection, and command.stet parses its lines. hall.stet has what the connections share, and delivers the letters of mail.stet. |
+| One site | site.stet runs one crew's game. Its parts in site/ deal with seating, turns and deadlines. crew.stet has the seats and keys, and absence.stet says what a missed turn costs. |
+| The game | game.stet plays a move, with block.stet, hill.stet, wheel.stet and bank.stet. geology.stet makes a hill, price.stet prices a dig, and best_pit.stet finds the best pit. |
+| What a player sees | view.stet has what one seat may know. screen.stet, report.stet, help.stet and refusal.stet have the pictures and most of the words. |
+| Moves that no person makes | foreman.stet digs for an absent player. computer.stet chooses a computer player's move, with outlook.stet and veteran.stet. |
+| Proofs | Most claims are beside their code. rulebook.stet states the rules of a move, privacy.stet proves that secrets are kept, and proofs/ has the longer arguments. |
+
+A module's own tests are beside it, as price.tests is beside price.stet. main.tests and the files in
+src/scenes/ play against the whole server on a simulated network, with a file for each subject.
+turn_clock.tests compares the hall with a plain model of the clock. The tests' shared helpers are in
+scenes/helpers.tests, sketch.tests and max_flow.tests. The scripts in test/ play against the built server
+on a real network.
