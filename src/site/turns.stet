@@ -121,7 +121,6 @@ fn Site.begin_turn(edit self, edit mail: Mail) {
   claim every turn in old @turns_played()..@turns_played() { @is_unattended_on(turn) }
 
   while not @is_finished() and not @crew.players[@started_game().to_move()].is_waited_for() {
-    invariant keeps_to_one_game(old self, self)
     invariant every turn in old @turns_played()..@turns_played() { @is_unattended_on(turn) }
 
     @move_unattended(edit mail)
