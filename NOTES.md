@@ -27,8 +27,8 @@
 - Turns go in the order of joining or being hired. A crew can't remove a person.
 - A command that takes arguments, given too few or too many, is shown its form. `start`, `look`,
   `leave`, `help` or `quit` with more words after it is told that it isn't a command.
-- A missing or misspelled block in a move or a `price` is refused before anything else, even outside a
-  game. If any word of a `price` is refused, nothing is priced.
+- A move or a `price` that's malformed, as with a missing or misspelled block, is refused for that
+  first, even outside a game. If any word of a `price` is refused, nothing is priced.
 - A connection that has a seat can't join or rejoin, whatever key it gives. One that has lost its seat,
   or whose game has ended, is told to join a site first, and never that its move is too late.
 

@@ -152,11 +152,11 @@ site and its game. What lies between that and your screen is [only tested](#what
 - **Slow and absent players.** Each turn gets the same time, and nothing adds to it. A turn that's found
   to be overdue is ended, and the foreman's dig is legal and is the one described
   [above](#if-a-player-is-slow-or-absent). A move is refused as too late, and a connected player loses
-  their seat for missing turns, exactly when that section says. A player who is marked as cut off keeps
-  their seat for at least a turn's time, and nothing else but leaving costs anyone a seat in a game. The
-  game never waits for a person who has lost their seat, and waits for every other (src/site.stet,
-  src/site/, src/foreman.stet). There's one exception, outside the proofs: a server that already has
-  2,000 sites makes room for another by dropping a game whose people are all cut off.
+  their seat for missing turns, exactly when that section says. In a game, the only other ways to lose a
+  seat are to leave, or to have been marked as cut off for a whole turn's time. The game never waits for
+  a person who has lost their seat, and waits for every other (src/site.stet, src/site/,
+  src/foreman.stet). There's one exception, outside the proofs: a server that already has 2,000 sites
+  makes room for another by dropping a game whose people are all cut off.
 - **Computer players** never cheat: a move doesn't depend on ground that's hidden from that player, or
   on where the others drilled (src/privacy.stet). Each always finds a legal move, and a rookie never
   offers (src/computer.stet). It moves on its own turn, with no wait and no foreman. Nobody can take its
